@@ -1,0 +1,19 @@
+// The tables.
+import server/db
+import server/idempotency_sql
+
+pub type Migrations {}
+
+// At startup the server runs any of these that it hasn't run before. To change a table, add a step
+// at the end, and never edit one that has run.
+pub Migrations is db.Schema {
+  steps = [
+    db.app_id("997517f15d743464"),
+    idempotency_sql.create_table,
+    db.step(
+      "create_center",
+      // Codes sort by their bytes, so that a report doesn't depend on the database's locale.
+      `create table center (code text collate "C" primary key, name text not null)`,
+    ),
+  ]
+}
