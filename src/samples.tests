@@ -1,0 +1,43 @@
+// Scenarios for tests, both written out and generated.
+import random
+import ./scenario { Calls, Center, Scenario, Seconds }
+
+const max_centers = 6
+
+// A center that rings for 10 seconds, and dispatches for every area that isn't in `not_for`.
+pub fn center(
+  capacity: Calls = 0,
+  offered: Calls = 0,
+  backups: [Size] = [],
+  not_for: [Size] = [],
+  is_closed: Bool = false,
+) -> Center {
+  dispatches_for = List.filled_by(max_centers, area => not not_for.has(area))
+  Center { capacity, offered, backups: copy backups, dispatches_for, is_closed, ring_seconds: 10 }
+}
+
+// A small region, in which loops, ties, closures and competition for desks are all common.
+pub fn generated(seed: u64) -> Scenario {
+  var rng = random.new(seed), centers = List<Center>()
+  size = rng.below(max_centers + 1)
+  for own in 0..size {
+    var backups = List.filled_by(size, other => Size(other)).filter(other => other != own)
+    rng.shuffle(edit backups)
+    backups.truncate(rng.below(4))
+
+    var dispatches_for = List<Bool>()
+    for area in 0..size { dispatches_for.push(area == own or rng.below(4) > 0) }
+
+    centers.push(Center {
+      capacity: rng.below(16),
+      ring_seconds: 1 + rng.below(4),
+      backups,
+      dispatches_for,
+      offered: rng.below(12),
+      is_closed: rng.below(5) == 0,
+    })
+  }
+
+  max_ring_seconds = if rng.below(2) == 0 { Seconds.of(1 + rng.below(8)) } else { none }
+  Scenario { centers, max_ring_seconds }
+}
