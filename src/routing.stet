@@ -17,6 +17,10 @@ pub spec fn is_sound(centers: [Center], area: Int, route: [Size]) -> Bool {
     })
 }
 
+pub spec fn are_sound(centers: [Center], routes: [List<Size>]) -> Bool {
+  routes.size == centers.size and every area, route in routes { is_sound(centers, area, route) }
+}
+
 // Every center that the area's calls could try: its own, then its backups in order, then each of
 // their backups, and so on.
 pub fn full_route(centers: [Center], area: Size) -> List<Size> {
@@ -56,4 +60,11 @@ pub fn route(scenario: Scenario, area: Size) -> List<Size> {
   }
 
   full
+}
+
+// Each area's route.
+pub fn routes(scenario: Scenario) -> List<List<Size>> {
+  claim are_sound(scenario.centers, result)
+
+  List.filled_by(scenario.centers.size, area => route(scenario, area))
 }
