@@ -14,6 +14,13 @@ pub data Outcome {
   spare: List<Int>,
 }
 
+// How long the answered calls rang, all added together.
+pub fn Outcome.total_ring_seconds(self, centers: [Center], routes: [List<Size>]) -> Int {
+  @landings.sum(
+    landing => landing.calls * routing.ring_seconds(centers, routes[landing.area], landing.round)
+  )
+}
+
 // ## The rules
 
 pub spec fn calls_from(landings: [Landing], area: Int) -> Int {
@@ -214,7 +221,6 @@ fn share(calls: Int, ahead: Int, ringing: Int, room: Int) -> Int {
   require calls >= 0 and ahead >= 0 and room >= 0 and ahead + calls <= ringing
   claim 0 <= result <= calls
   claim quota(ahead, ringing, room) + result == quota(ahead + calls, ringing, room)
-  claim quota(ahead + calls, ringing, room) <= room
 
   // If there isn't room for all, the share is less than one call from its exact proportion.
   claim if ringing <= room {
@@ -229,5 +235,7 @@ fn share(calls: Int, ahead: Int, ringing: Int, room: Int) -> Int {
 
 // How many of the `first` calls are answered.
 spec fn quota(first: Int, ringing: Int, room: Int) -> Int {
+  claim if 0 <= first <= ringing and room >= 0 { result <= room }
+
   if ringing <= room or ringing <= 0 { first } else { first * room / ringing }
 }

@@ -68,3 +68,8 @@ pub fn routes(scenario: Scenario) -> List<List<Size>> {
 
   List.filled_by(scenario.centers.size, area => route(scenario, area))
 }
+
+// How long a call has rung by the time that it reaches its route's center for this round.
+pub fn ring_seconds(centers: [Center], route: [Size], round: Size) -> Int {
+  route[..round].sum(center => centers[center].ring_seconds)
+}
