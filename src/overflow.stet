@@ -14,6 +14,10 @@ pub data Outcome {
   spare: List<Int>,
 }
 
+pub fn Outcome.answered(self, is_counted: fn(Landing) -> Bool) -> Int {
+  @landings.sum(landing => if is_counted(landing) { landing.calls } else { 0 })
+}
+
 // How long the answered calls rang, all added together.
 pub fn Outcome.total_ring_seconds(self, centers: [Center], routes: [List<Size>]) -> Int {
   @landings.sum(

@@ -4,6 +4,8 @@ import ./scenario { Calls, Center, Scenario, Seconds }
 
 const max_centers = 6
 
+pub const codes: List<Text> = ["a", "b", "c", "d", "e", "f"]
+
 // A center that rings for 10 seconds, and dispatches for every area that isn't in `not_for`.
 pub fn center(
   capacity: Calls = 0,

@@ -1,0 +1,142 @@
+// What a planner is told about a storm. Throughout, `codes` has each center's code.
+import json { Json }
+import ./overflow { Outcome }
+import ./routing
+import ./scenario { Center, Scenario }
+
+pub data Report {
+  offered: Int,
+  answered: Int,
+  unanswered: Int,
+  areas: List<Area>,
+  centers: List<Load>,
+}
+
+pub Report is Json { writes_null = true }
+
+// What became of one area's calls.
+pub data Area {
+  area: Text,
+  offered: Int,
+  answered: Int,
+  unanswered: Int,
+  unanswered_because: Reason?,
+  hops: List<Hop>,
+}
+
+pub type Reason = no_backup_left | rang_too_long
+
+// In this round, `arrived` of an area's calls reached a center, after ringing for `ring_seconds`.
+pub data Hop { round: Int, center: Text, ring_seconds: Int, arrived: Int, answered: Int }
+
+// The calls that one center answered.
+pub data Load {
+  center: Text,
+  is_closed: Bool,
+  capacity: Int,
+  own_calls: Int,
+  overflow_calls: Int,
+  spare: Int,
+}
+
+pub fn of(scenario: Scenario, codes: [Text]) -> Report {
+  claim result.offered == scenario.centers.sum(center => center.offered)
+  claim result.answered + result.unanswered == result.offered
+  claim result.areas.size == scenario.centers.size and result.centers.size == scenario.centers.size
+  claim every at, area in result.areas { area.adds_up(scenario.centers[at]) }
+  claim every at, load in result.centers { load.is_allowed(scenario.centers[at]) }
+
+  centers = scenario.centers
+  routes = routing.routes(scenario)
+  outcome = overflow.play(centers, routes)
+
+  var report = Report { offered: 0, answered: 0, unanswered: 0, areas: [], centers: [] }
+  for at, center in centers {
+    invariant report.offered == centers[..at].sum(done => done.offered)
+    invariant report.answered + report.unanswered == report.offered
+    invariant report.areas.size == at and report.centers.size == at
+    invariant every done, area in report.areas { area.adds_up(centers[done]) }
+    invariant every done, load in report.centers { load.is_allowed(centers[done]) }
+
+    area = describe_area(scenario, codes, outcome, at, routes[at])
+    report.offered += area.offered
+    report.answered += area.answered
+    report.unanswered += area.unanswered
+    report.areas.push(area)
+    report.centers.push(describe_load(center, codes[at], outcome, at))
+  }
+
+  report
+}
+
+spec fn Area.adds_up(self, home: Center) -> Bool {
+  @offered == home.offered
+    and @answered >= 0
+    and @unanswered >= 0
+    and @answered + @unanswered == @offered
+}
+
+spec fn Load.is_allowed(self, center: Center) -> Bool {
+  if center.is_closed { return @own_calls == 0 and @overflow_calls == 0 }
+  @own_calls == min(center.offered, center.capacity)
+    and @own_calls + @overflow_calls <= center.capacity
+}
+
+fn describe_area(
+  scenario: Scenario,
+  codes: [Text],
+  outcome: Outcome,
+  area: Size,
+  route: [Size],
+) -> Area {
+  unanswered = outcome.unanswered[area]
+  Area {
+    area: codes[area],
+    offered: scenario.centers[area].offered,
+    answered: outcome.answered(landing => landing.area == area),
+    unanswered,
+    unanswered_because: if unanswered > 0 {
+      why_route_ends(scenario.centers, area, route)
+    } else {
+      none
+    },
+    hops: hops_of(scenario.centers, codes, outcome, area, route),
+  }
+}
+
+fn why_route_ends(centers: [Center], area: Size, route: [Size]) -> Reason {
+  if route.size < routing.full_route(centers, area).size { :rang_too_long } else { :no_backup_left }
+}
+
+// The area's route, as far as any of its calls went.
+fn hops_of(
+  centers: [Center],
+  codes: [Text],
+  outcome: Outcome,
+  area: Size,
+  route: [Size],
+) -> List<Hop> {
+  landings = outcome.landings.filter(landing => landing.area == area)
+  var hops = List<Hop>(), arrived: Int = centers[area].offered
+  for round, center in route {
+    if arrived == 0 { break }
+    answered = landings.first_where(landing => landing.round == round)?.calls else 0
+    ring_seconds = routing.ring_seconds(centers, route, round)
+    hops.push(Hop { round, center: codes[center], ring_seconds, arrived, answered })
+    arrived -= answered
+  }
+
+  hops
+}
+
+fn describe_load(center: Center, code: Str, outcome: Outcome, at: Size) -> Load {
+  own_calls = outcome.answered(landing => landing.center == at and landing.area == at)
+  Load {
+    center: code,
+    is_closed: center.is_closed,
+    capacity: center.capacity,
+    own_calls,
+    overflow_calls: outcome.answered(landing => landing.center == at) - own_calls,
+    spare: outcome.spare[at],
+  }
+}
