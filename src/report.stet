@@ -1,5 +1,6 @@
 // What a planner is told about a storm. Throughout, `codes` has each center's code.
 import json { Json }
+import ./agreements
 import ./overflow { Outcome }
 import ./routing
 import ./scenario { Center, Scenario }
@@ -8,6 +9,8 @@ pub data Report {
   offered: Int,
   answered: Int,
   unanswered: Int,
+  best_agreement: Advice? = none,
+  shared_backups: List<SharedBackup> = [],
   areas: List<Area>,
   centers: List<Load>,
 }
@@ -39,6 +42,19 @@ pub data Load {
   spare: Int,
 }
 
+// A center that the excess of several areas rang.
+pub data SharedBackup {
+  center: Text,
+  areas: List<Text>,
+  room_after_own_calls: Int,
+  arrived: Int,
+  turned_away: Int,
+}
+
+// What would change if `center` added `backup` to the end of its list.
+pub data Advice { center: Text, backup: Text, calls_saved: Int, areas: List<AreaChange> }
+pub data AreaChange { area: Text, unanswered_before: Int, unanswered_after: Int }
+
 pub fn of(scenario: Scenario, codes: [Text]) -> Report {
   claim result.offered == scenario.centers.sum(center => center.offered)
   claim result.answered + result.unanswered == result.offered
@@ -66,6 +82,8 @@ pub fn of(scenario: Scenario, codes: [Text]) -> Report {
     report.centers.push(describe_load(center, codes[at], outcome, at))
   }
 
+  report.shared_backups = shared_backups(report.areas, report.centers)
+  report.best_agreement = advise(scenario, codes, outcome)
   report
 }
 
@@ -138,5 +156,53 @@ fn describe_load(center: Center, code: Str, outcome: Outcome, at: Size) -> Load 
     own_calls,
     overflow_calls: outcome.answered(landing => landing.center == at) - own_calls,
     spare: outcome.spare[at],
+  }
+}
+
+// Those that turned away the most calls come first.
+fn shared_backups(areas: [Area], loads: [Load]) -> List<SharedBackup> {
+  var backups = Map.of(
+    loads,
+    load => (
+      load.center,
+      SharedBackup {
+        center: load.center,
+        areas: [],
+        room_after_own_calls: load.overflow_calls + load.spare,
+        arrived: 0,
+        turned_away: 0,
+      },
+    ),
+  )
+
+  for area in areas {
+    for hop in area.hops {
+      if hop.round == 0 { continue }
+      edit backup = backups.get(hop.center) else panic("a hop is to one of the centers")
+      backup.areas.push(area.area)
+      backup.arrived += hop.arrived
+      backup.turned_away += hop.arrived - hop.answered
+    }
+  }
+
+  backups.values().filter(backup => backup.areas.size >= 2).sorted_by(backup => -backup.turned_away)
+}
+
+// The figures come from a replay of the whole storm, and not from the search's shortcuts.
+fn advise(scenario: Scenario, codes: [Text], before: Outcome) -> Advice? {
+  agreement = try agreements.best(scenario)
+  changed = agreement.added_to(scenario)
+  after = overflow.play(changed.centers, routing.routes(changed))
+  areas = List.filled_by(changed.centers.size, area => AreaChange {
+    area: codes[area],
+    unanswered_before: before.unanswered[area],
+    unanswered_after: after.unanswered[area],
+  })
+
+  Advice {
+    center: codes[agreement.center],
+    backup: codes[agreement.backup],
+    calls_saved: before.unanswered.sum() - after.unanswered.sum(),
+    areas: areas.filter(area => area.unanswered_after != area.unanswered_before),
   }
 }

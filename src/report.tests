@@ -37,3 +37,47 @@ test "a report says why calls went unanswered" {
   expect areas[1].unanswered_because == :no_backup_left
   expect areas[2].unanswered_because is none
 }
+
+test "backups that several areas lean on are listed, with the worst first" {
+  centers: List<Center> = [
+    center(offered: 30, backups: [3]),
+    center(offered: 10, backups: [3]),
+    center(capacity: 12),
+    center(capacity: 25, offered: 5, backups: [2, 4]),
+    center(capacity: 1, offered: 1, not_for: [1]),
+  ]
+  expect of(Scenario { centers }, samples.codes).shared_backups == [
+    SharedBackup {
+      center: "d",
+      areas: ["a", "b"],
+      room_after_own_calls: 20,
+      arrived: 40,
+      turned_away: 20,
+    },
+    SharedBackup {
+      center: "c",
+      areas: ["a", "b"],
+      room_after_own_calls: 12,
+      arrived: 20,
+      turned_away: 8,
+    },
+  ]
+}
+
+test "the advice shows an area that the agreement would leave worse off" {
+  centers: List<Center> = [
+    center(offered: 20),
+    center(offered: 4, backups: [2]),
+    center(capacity: 6, backups: [3]),
+    center(capacity: 15, not_for: [1]),
+  ]
+  expect of(Scenario { centers }, samples.codes).best_agreement == Advice {
+    center: "a",
+    backup: "c",
+    calls_saved: 17,
+    areas: [
+      AreaChange { area: "a", unanswered_before: 20, unanswered_after: 0 },
+      AreaChange { area: "b", unanswered_before: 0, unanswered_after: 3 },
+    ],
+  }
+}
