@@ -1,3 +1,4 @@
+import ./model
 import ./samples { center }
 
 test "a report follows an area's calls, and adds each center's ringing time" {
@@ -80,4 +81,41 @@ test "the advice shows an area that the agreement would leave worse off" {
       AreaChange { area: "b", unanswered_before: 0, unanswered_after: 3 },
     ],
   }
+}
+
+fn compare_with_model(scenario: Scenario) {
+  found = of(scenario, samples.codes)
+  calls = model.follow_calls(scenario)
+
+  for at, area in found.areas {
+    own = calls.filter(call => call.area == at)
+    expect area.answered == own.count(call => call.fate is :answered)
+    expect (area.unanswered_because == :rang_too_long) == own.any(call => call.fate is :hung_up)
+    expect (area.unanswered_because == :no_backup_left) == own.any(call => call.fate is :stranded)
+    expect area.hops.sum(hop => hop.arrived) == own.sum(call => call.tried.size)
+
+    for round, hop in area.hops {
+      arrived = own.filter(call => call.tried.size > round)
+      ended = arrived.filter(call => call.tried.size == round + 1)
+      expect hop.round == round and hop.arrived == arrived.size
+      expect hop.answered == ended.count(call => call.fate is :answered)
+      expect arrived.all(call => samples.codes[call.tried[round]] == hop.center)
+      expect ended.all(call => call.seconds == hop.ring_seconds)
+    }
+  }
+
+  for at, load in found.centers {
+    answered = calls.filter(call => call.fate is :answered and call.tried.last() == at)
+    expect load.own_calls == answered.count(call => call.area == at)
+    expect load.overflow_calls == answered.count(call => call.area != at)
+  }
+
+  advised = found.best_agreement.map(advice => (advice.center, advice.backup, advice.calls_saved))
+  expect advised == model.best_agreement(scenario)
+    .map(((center, backup, saved)) => (samples.codes[center], samples.codes[backup], saved))
+}
+
+test "reports agree with a model that follows each call, and tries every agreement" {
+  set_time_limit(120s)
+  for seed in 0..3000 { compare_with_model(samples.generated(u64(seed))) }
 }
