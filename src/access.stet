@@ -16,18 +16,40 @@ pub Role is Row
 
 pub type Planner = Staff<Text>
 
-// The admin is a planner whose token is a setting.
+data TokenOwner is Row { id: Int, role: Role }
+
+// The admin is a planner whose token is a setting. Every other token is stored, as its hash.
 pub fn sign_in(request: http.SignInRequest, admin_token: keys.Key) -> auth.SignIn<Text> {
   proof = auth.verify_key("ADMIN_TOKEN", request.bearer(), admin_token) catch e {
     return auth.key_unavailable(e)
   }
 
-  auth.by_proof_lookup(proof, _ => :found("admin", Int(Role.planner)))
+  if proof is not none {
+    return auth.by_proof_lookup(proof, _ => :found("admin", Int(Role.planner)))
+  }
+
+  auth.by_hash(request.bearer(), hash => {
+    owner = Accounts.whole().find_by_token<TokenOwner>("token_hash", hash) else return :unknown
+    :found("{owner.id}", Int(owner.role))
+  })
 }
 
 // ## Tables
 
+pub type Accounts {}
+
+Accounts is tables.OfMember {
+  name = "account"
+  member_column = "id"
+}
+
+pub fn accounts(planner: Planner) -> sql.Writable<Accounts, sql.Everyone> {
+  Accounts.whole().for_staff(planner)
+}
+
 pub type Centers {}
 Centers is tables.Shared { name = "center" }
+
+pub fn centers() -> sql.Rows<Centers> { Centers.rows().read_only() }
 
 pub fn editable_centers(_: Planner) -> sql.Writable<Centers, sql.Everyone> { Centers.rows() }

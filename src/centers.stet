@@ -1,4 +1,5 @@
 // Planners keep the list of the region's dispatch centers.
+import error
 import json { Json }
 import server/db { Tx }
 import server/http
@@ -18,4 +19,18 @@ fn put_center(planner: Planner, edit tx: Tx, code: Code, naming: Naming) {
     insert into {access.editable_centers(planner)} (code, name) values ({code}, {naming.name})
     on conflict (code) do update set name = excluded.name
     """)
+}
+
+// The codes of all the centers, for checking those that a request names.
+pub type Roster { codes: Set<Text> }
+
+pub fn roster(edit tx: Tx) -> Roster {
+  Roster { codes: Set.of(tx.all<Text>("select code from {access.centers()}")) }
+}
+
+// Fails with 400, naming the request's field, unless the code is a center's.
+pub fn Roster.check(self, field: Str, code: Str) {
+  if not @codes.has(code) {
+    fail error.with_field(error.bad_request("isn't a center", code: "unknown_center"), field)
+  }
 }

@@ -15,5 +15,18 @@ pub Migrations is db.Schema {
       // Codes sort by their bytes, so that a report doesn't depend on the database's locale.
       `create table center (code text collate "C" primary key, name text not null)`,
     ),
+    db.step(
+      "create_account",
+      """
+        create table account (
+          id bigserial primary key,
+          name text not null,
+          role text not null,
+          center text collate "C" references center on delete cascade,
+          token_hash bytea unique,
+          constraint manager_has_center check ((role = 'manager') = (center is not null)));
+        create index account_by_center on account (center)
+        """,
+    ),
   ]
 }
