@@ -1,11 +1,15 @@
 // Who is calling, and which rows they may reach. A statement takes each of its tables from here.
 
+import error
 import json { Json }
 import keys
 import sql { Row }
 import server/auth
-import server/http { Staff }
+import server/db { Tx }
+import server/http { MaybeStaff, Staff }
 import server/tables
+import server/verbs
+import ./names { Code }
 
 // ## Callers
 
@@ -34,6 +38,26 @@ pub fn sign_in(request: http.SignInRequest, admin_token: keys.Key) -> auth.SignI
   })
 }
 
+// Someone who may change the plan of the center in the path: one of its managers, or a planner.
+pub check PlanEditor { pub center: Text }
+
+pub data InCenter { code: Code }
+
+pub PlanEditor is verbs.Caller<Text> {
+  checks = ["manages the center"]
+
+  fn admit(take by: MaybeStaff<Text>, given: InCenter, edit tx: Tx) -> PlanEditor {
+    center = error.found(tx.one<Text>("select code from {centers()} where code = {given.code}"))
+    own_account = Accounts.readable(by.caller.owner())
+    if by.staff is none
+        and tx.one<Int>("select id from {own_account} where center = {center}") is none {
+      fail error.forbidden("you don't manage that center")
+    }
+
+    PlanEditor { center }
+  }
+}
+
 // ## Tables
 
 pub type Accounts {}
@@ -53,3 +77,25 @@ Centers is tables.Shared { name = "center" }
 pub fn centers() -> sql.Rows<Centers> { Centers.rows().read_only() }
 
 pub fn editable_centers(_: Planner) -> sql.Writable<Centers, sql.Everyone> { Centers.rows() }
+
+pub fn PlanEditor.own_center(self) -> sql.Writable<Centers, sql.Everyone> {
+  Centers.rows().restrict_to("code = {@center}")
+}
+
+pub type Backups {}
+Backups is tables.Shared { name = "backup" }
+
+pub fn backups() -> sql.Rows<Backups> { Backups.rows().read_only() }
+
+pub fn PlanEditor.backups(self) -> sql.Writable<Backups, sql.Everyone> {
+  Backups.rows().restrict_to("center = {@center}")
+}
+
+pub type Coverage {}
+Coverage is tables.Shared { name = "coverage" }
+
+pub fn coverage() -> sql.Rows<Coverage> { Coverage.rows().read_only() }
+
+pub fn PlanEditor.coverage(self) -> sql.Writable<Coverage, sql.Everyone> {
+  Coverage.rows().restrict_to("center = {@center}")
+}

@@ -34,3 +34,16 @@ pub fn Roster.check(self, field: Str, code: Str) {
     fail error.with_field(error.bad_request("isn't a center", code: "unknown_center"), field)
   }
 }
+
+// Also fails if a center is listed twice.
+pub fn Roster.check_list(self, field: Str, codes: [Code]) {
+  for at, code in codes {
+    @check("{field}[{at}]", code)
+    if codes[..at].has(code) {
+      fail error.with_field(
+        error.bad_request("is listed twice", code: "listed_twice"),
+        "{field}[{at}]",
+      )
+    }
+  }
+}

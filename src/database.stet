@@ -28,5 +28,26 @@ pub Migrations is db.Schema {
         create index account_by_center on account (center)
         """,
     ),
+    db.step(
+      "add_plans",
+      """
+        alter table center
+          add submitted_at timestamptz,
+          add capacity integer not null default 0 check (capacity >= 0),
+          add ring_seconds integer not null default 15 check (ring_seconds > 0);
+        create table backup (
+          center text collate "C" not null references center on delete cascade,
+          position integer not null,
+          backup text collate "C" not null references center,
+          primary key (center, position),
+          unique (backup, center),
+          check (backup <> center));
+        create table coverage (
+          center text collate "C" not null references center on delete cascade,
+          area text collate "C" not null references center on delete cascade,
+          primary key (center, area));
+        create index coverage_by_area on coverage (area)
+        """,
+    ),
   ]
 }

@@ -13,10 +13,12 @@ import ./access { Role }
 import ./accounts
 import ./centers
 import ./database
+import ./plans
 
 fn add_routes(edit router: http.Router<Text>) {
   accounts.add_routes(edit router)
   centers.add_routes(edit router)
+  plans.add_routes(edit router)
   router.health("/healthz", () => true)
 }
 

@@ -1,8 +1,9 @@
 // These tests run the real server beside an empty database, on a simulated network and clock.
 import json
 import keys { FakeKeys }
+import tasks
 import server/db { Schema }
-import server/scenarios { TestClient, anonymous, as_user }
+import server/scenarios { Reply, TestClient, anonymous, as_user }
 import server/test_db
 
 with scenarios
@@ -31,6 +32,21 @@ fn add_manager(center: Str) -> TestClient {
   body = json.object().put("name", center).put("role", "manager").put("center", center).finish()
   id = admin().post("/accounts", body).int_at("id")
   with_token(center, admin().post("/accounts/{id}/token", "").text_at("token"))
+}
+
+fn submit(
+  client: TestClient,
+  center: Str,
+  capacity: Int,
+  backups: [Text] = [],
+  dispatches_for: [Text] = [],
+) -> Reply {
+  plan = json.object()
+    .put("capacity", capacity)
+    .put("ring_seconds", 10)
+    .put("backups", backups)
+    .put("dispatches_for", dispatches_for)
+  client.put("/centers/{center}/plan", plan.finish())
 }
 
 // ## Centers
@@ -73,5 +89,70 @@ test "only planners hand out tokens, and one ends when it's replaced or its acco
     expect admin().post("/accounts/1/token", "").status() == 201
     expect admin().delete("/accounts/2").status() == 204
     expect bay.get("/accounts").status() == 401 and hill.get("/accounts").status() == 401
+  })
+}
+
+// ## Plans
+
+test "a plan keeps its backups in order, and replaces the last one" {
+  with_server(() => {
+    add_centers(["bay", "hill", "metro"])
+    bay = add_manager("bay")
+    expect bay.get("/centers/bay").json_at("submitted_at") == "null"
+
+    expect submit(bay, "bay", 40, ["metro", "hill"], ["hill", "bay"]).status() == 204
+    expect admin().put("/centers/bay", `{"name":"Bay County"}`).status() == 204
+    plan = bay.get("/centers/bay")
+    expect plan.text_at("name") == "Bay County" and plan.int_at("capacity") == 40
+    expect plan.json_at("backups") == `["metro","hill"]`
+    expect plan.json_at("dispatches_for") == `["hill"]`
+    expect bay.get("/centers").json_at("items.2.backup_for") == `["bay"]`
+
+    expect submit(bay, "bay", 0, ["hill"]).status() == 204
+    expect bay.get("/centers/bay").json_at("backups") == `["hill"]`
+    expect bay.get("/centers/bay").json_at("dispatches_for") == "[]"
+  })
+}
+
+test "only a center's own managers and the planners change its plan" {
+  with_server(() => {
+    add_centers(["bay", "hill"])
+    bay = add_manager("bay")
+    expect submit(admin(), "hill", 7).status() == 204
+    expect submit(bay, "hill", 900, dispatches_for: ["bay"]).status() == 403
+    expect submit(anonymous(), "hill", 900).status() == 401
+    expect submit(admin(), "lake", 900).status() == 404
+    expect bay.get("/centers/hill").int_at("capacity") == 7
+  })
+}
+
+test "a bad plan is refused, and changes nothing" {
+  with_server(() => {
+    add_centers(["bay", "hill"])
+    expect submit(admin(), "bay", 5, ["hill"]).status() == 204
+    before = admin().get("/centers").body
+
+    expect submit(admin(), "bay", -1).text_at("field") == "capacity"
+    expect submit(admin(), "bay", 10_000_001).text_at("field") == "capacity"
+    expect submit(admin(), "bay", 9, ["hill", "lake"]).text_at("field") == "backups[1]"
+    expect submit(admin(), "bay", 9, ["hill", "hill"]).text_at("code") == "listed_twice"
+    expect submit(admin(), "bay", 9, ["bay"]).text_at("code") == "own_backup"
+    expect submit(admin(), "bay", 9, [], ["lake"]).text_at("code") == "unknown_center"
+    expect admin().get("/centers").body == before
+  })
+}
+
+test "plans that are submitted at once aren't mixed" {
+  with_server(() => {
+    add_centers(["bay", "hill", "metro"])
+    clients = [add_manager("bay"), admin()]
+    others: List<Text> = ["hill", "metro"]
+    statuses =
+      tasks.map_index(2, i => submit(clients[i], "bay", i, [others[i]], [others[i]]).status())
+    expect statuses == [204, 204]
+
+    plan = admin().get("/centers/bay")
+    expected = json.encode([others[plan.int_at("capacity")]])
+    expect plan.json_at("backups") == expected and plan.json_at("dispatches_for") == expected
   })
 }
