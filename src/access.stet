@@ -99,3 +99,14 @@ pub fn coverage() -> sql.Rows<Coverage> { Coverage.rows().read_only() }
 pub fn PlanEditor.coverage(self) -> sql.Writable<Coverage, sql.Everyone> {
   Coverage.rows().restrict_to("center = {@center}")
 }
+
+pub type Storms {}
+Storms is tables.Shared { name = "storm" }
+
+pub fn storms(_: Planner) -> sql.Writable<Storms, sql.Everyone> { Storms.rows() }
+
+// What each storm does to each center that it names.
+pub type Impacts {}
+Impacts is tables.Shared { name = "impact" }
+
+pub fn impacts(_: Planner) -> sql.Writable<Impacts, sql.Everyone> { Impacts.rows() }

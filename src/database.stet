@@ -49,5 +49,21 @@ pub Migrations is db.Schema {
         create index coverage_by_area on coverage (area)
         """,
     ),
+    db.step(
+      "create_storm",
+      """
+        create table storm (
+          code text collate "C" primary key,
+          name text not null,
+          max_ring_seconds integer check (max_ring_seconds > 0));
+        create table impact (
+          storm text collate "C" not null references storm on delete cascade,
+          center text collate "C" not null references center,
+          calls integer not null check (calls >= 0),
+          is_closed boolean not null,
+          primary key (storm, center));
+        create index impact_by_center on impact (center)
+        """,
+    ),
   ]
 }

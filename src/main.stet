@@ -14,11 +14,13 @@ import ./accounts
 import ./centers
 import ./database
 import ./plans
+import ./storms
 
 fn add_routes(edit router: http.Router<Text>) {
   accounts.add_routes(edit router)
   centers.add_routes(edit router)
   plans.add_routes(edit router)
+  storms.add_routes(edit router)
   router.health("/healthz", () => true)
 }
 

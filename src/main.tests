@@ -3,7 +3,7 @@ import json
 import keys { FakeKeys }
 import tasks
 import server/db { Schema }
-import server/scenarios { Reply, TestClient, anonymous, as_user }
+import server/scenarios { Reply, TestClient, anonymous, as_user, kill, start }
 import server/test_db
 
 with scenarios
@@ -154,5 +154,46 @@ test "plans that are submitted at once aren't mixed" {
     plan = admin().get("/centers/bay")
     expected = json.encode([others[plan.int_at("capacity")]])
     expect plan.json_at("backups") == expected and plan.json_at("dispatches_for") == expected
+  })
+}
+
+// ## Storms
+
+test "a storm is kept until it's replaced or deleted" {
+  with_server(() => {
+    add_centers(["bay", "hill"])
+    first = `{"name":"Gale","calls":{"bay":30,"hill":0},"closed":["hill"],"max_ring_seconds":45}`
+    expect admin().put("/storms/gale", first.replace(`,"hill":0`, "")).status() == 204
+    kill()
+    start([])
+    expect admin().get("/storms/gale").body == first
+
+    second = `{"name":"Breeze","calls":{"hill":2},"closed":[]}`
+    expect admin().put("/storms/gale", second).status() == 204
+    expect admin().get("/storms/gale").body == second
+    expect admin().get("/storms").json_at("items") == `[{"code":"gale","name":"Breeze"}]`
+
+    expect admin().delete("/storms/gale").status() == 204
+    expect admin().get("/storms/gale").status() == 404
+  })
+}
+
+test "a bad storm is refused" {
+  with_server(() => {
+    add_centers(["bay"])
+    for (body, field) in [
+      (`{"name":"G","calls":{"lake":1}}`, "calls.lake"),
+      (`{"name":"G","calls":{"Bay":1}}`, "calls.Bay"),
+      (`{"name":"G","calls":{"bay":-1}}`, "calls.bay"),
+      (`{"name":"G","calls":{"bay":1,"bay":2}}`, "calls.bay"),
+      (`{"name":"G","calls":{},"closed":["lake"]}`, "closed[0]"),
+      (`{"name":"G","calls":{},"closed":["bay","bay"]}`, "closed[1]"),
+      (`{"name":"G","calls":{},"max_ring_seconds":0}`, "max_ring_seconds"),
+    ] {
+      reply = admin().put("/storms/gale", body)
+      expect reply.status() == 400 and reply.text_at("field") == field
+    }
+
+    expect admin().get("/storms").int_at("items.size") == 0
   })
 }

@@ -1,0 +1,77 @@
+// Planners pose storms: how many calls each area makes, and which centers are closed.
+import error
+import json { Json }
+import sql { Row }
+import server/db { Page, Tx }
+import server/http
+import server/owned
+import server/verbs { Verbs }
+import ./access { Planner }
+import ./centers
+import ./names { Code, Name }
+import ./scenario { Calls, Seconds }
+
+pub fn add_routes(edit router: http.Router<Text>) {
+  router.read("GET /storms", list_storms)
+  router.query("GET /storms/:code", load)
+  router.change("PUT /storms/:code", put_storm)
+  router.change("DELETE /storms/:code", delete_storm)
+}
+
+pub data Storm is Json {
+  name: Name,
+  // By area. One that's left out makes no calls.
+  calls: Map<Text, Calls>,
+  closed: List<Code> = [],
+  max_ring_seconds: Seconds? = none,
+}
+
+data Heading is Json, Row { code: Text, name: Name, max_ring_seconds: Seconds? }
+data Impact is Row { storm: Text, center: Code, calls: Calls, is_closed: Bool }
+
+fn list_storms(planner: Planner, paging: owned.Wanted<100>) -> Page<Heading> {
+  db.page<Heading>(access.storms(planner), "code", paging.page())
+}
+
+pub fn load(planner: Planner, edit tx: Tx, code: Code) -> Storm {
+  heading =
+    error.found(tx.one<Heading>("select * from {access.storms(planner)} where code = {code}"))
+  impacts =
+    tx.all<Impact>("select * from {access.impacts(planner)} where storm = {code} order by center")
+  Storm {
+    name: heading.name,
+    calls: Map.of(impacts, impact => (impact.center, impact.calls)),
+    closed: impacts.filter(impact => impact.is_closed).map(impact => impact.center),
+    max_ring_seconds: heading.max_ring_seconds,
+  }
+}
+
+// Adds a storm, or replaces the whole of it.
+fn put_storm(planner: Planner, edit tx: Tx, code: Code, storm: Storm) {
+  roster = centers.roster(edit tx)
+  for area, _ in storm.calls { roster.check("calls.{area}", area) }
+  roster.check_list("closed", storm.closed)
+
+  tx.execute("""
+    insert into {access.storms(planner)} (code, name, max_ring_seconds)
+    values ({code}, {storm.name}, {storm.max_ring_seconds})
+    on conflict (code) do update
+    set name = excluded.name, max_ring_seconds = excluded.max_ring_seconds
+    """)
+
+  var calls_by_center = copy storm.calls
+  for center in storm.closed { _ = calls_by_center.get_or_insert(center, 0) }
+  impacts = calls_by_center.map((center, calls) => Impact {
+    storm: code,
+    center,
+    calls,
+    is_closed: storm.closed.has(center),
+  })
+
+  tx.execute("delete from {access.impacts(planner)} where storm = {code}")
+  _ = tx.insert_all(access.impacts(planner), impacts)
+}
+
+fn delete_storm(planner: Planner, edit tx: Tx, code: Code) {
+  tx.must_change("delete from {access.storms(planner)} where code = {code}")
+}
