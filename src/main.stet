@@ -14,6 +14,7 @@ import ./accounts
 import ./centers
 import ./database
 import ./plans
+import ./runs
 import ./storms
 
 fn add_routes(edit router: http.Router<Text>) {
@@ -21,6 +22,7 @@ fn add_routes(edit router: http.Router<Text>) {
   centers.add_routes(edit router)
   plans.add_routes(edit router)
   storms.add_routes(edit router)
+  runs.add_routes(edit router)
   router.health("/healthz", () => true)
 }
 

@@ -197,3 +197,56 @@ test "a bad storm is refused" {
     expect admin().get("/storms").int_at("items.size") == 0
   })
 }
+
+// ## Reports
+
+// Bay and Hill both lean on Metro, and nobody names Upland.
+fn pose_gale() {
+  add_centers(["upland", "metro", "hill", "bay", "lake"])
+  expect submit(admin(), "bay", 40, ["metro"]).status() == 204
+  expect submit(admin(), "hill", 30, ["lake", "metro"]).status() == 204
+  expect submit(admin(), "metro", 100, [], ["bay", "hill"]).status() == 204
+  expect submit(admin(), "upland", 80, [], ["bay", "hill"]).status() == 204
+  gale = `{"name":"Gale","calls":{"bay":60,"hill":50,"metro":80,"upland":20},"closed":["bay"]}`
+  expect admin().put("/storms/gale", gale).status() == 204
+}
+
+test "a report exposes a shared backup, and its advice works when it's taken" {
+  with_server(() => {
+    pose_gale()
+    before = admin().get("/storms/gale/report")
+    expect before.int_at("offered") == 210
+    expect before.int_at("answered") == 150 and before.int_at("unanswered") == 60
+    expect before.json_at("centers_without_plans") == `["lake"]`
+    expect before.json_at("areas.1.hops.1")
+      == `{"round":1,"center":"metro","ring_seconds":10,"arrived":20,"answered":5}`
+    expect before.text_at("areas.1.unanswered_because") == "no_backup_left"
+    expect before.json_at("shared_backups.0.areas") == `["bay","hill"]`
+    expect before.text_at("best_agreement.center") == "metro"
+    expect before.text_at("best_agreement.backup") == "upland"
+    expect before.int_at("best_agreement.calls_saved") == 60
+
+    expect submit(add_manager("metro"), "metro", 100, ["upland"], ["bay", "hill"]).status() == 204
+    after = admin().get("/storms/gale/report")
+    expect after.int_at("unanswered") == 0 and after.json_at("best_agreement") == "null"
+  })
+}
+
+test "a storm's ringing limit reaches its report" {
+  with_server(() => {
+    pose_gale()
+    squall = `{"name":"Squall","calls":{"bay":45},"max_ring_seconds":9}`
+    expect admin().put("/storms/squall", squall).status() == 204
+    reply = admin().get("/storms/squall/report")
+    expect reply.int_at("unanswered") == 5
+    expect reply.text_at("areas.0.unanswered_because") == "rang_too_long"
+  })
+}
+
+test "a report needs a storm, but no centers" {
+  with_server(() => {
+    expect admin().get("/storms/calm/report").status() == 404
+    expect admin().put("/storms/calm", `{"name":"Calm","calls":{}}`).status() == 204
+    expect admin().get("/storms/calm/report").int_at("offered") == 0
+  })
+}
