@@ -60,6 +60,46 @@ test "a center needs a planner, a plain code and a name" {
   })
 }
 
+test "a center can't be deleted while a plan or a storm relies on it" {
+  with_server(() => {
+    add_centers(["bay", "hill"])
+    hill = add_manager("hill")
+    expect submit(admin(), "bay", 5, ["hill"], ["hill"]).status() == 204
+    expect submit(hill, "hill", 5, ["bay"], ["bay"]).status() == 204
+    expect admin().put("/storms/gale", `{"name":"Gale","calls":{"hill":9}}`).status() == 204
+
+    expect admin().delete("/centers/hill").text_at("code") == "named_as_backup"
+    expect submit(admin(), "bay", 5, [], ["hill"]).status() == 204
+    expect admin().delete("/centers/hill").text_at("code") == "named_by_storm"
+    expect admin().delete("/storms/gale").status() == 204
+    expect admin().delete("/centers/hill").status() == 204
+
+    // A new center of the same code inherits nothing.
+    add_centers(["hill"])
+    expect submit(hill, "hill", 5).status() == 401
+    bay = admin().get("/centers/bay")
+    expect bay.json_at("dispatches_for") == "[]" and bay.json_at("backup_for") == "[]"
+  })
+}
+
+test "when a center is deleted and named as a backup at once, only one of those happens" {
+  with_server(() => {
+    add_centers(["bay", "hill"])
+    bay = add_manager("bay")
+    statuses = tasks.map_index(2, i => {
+      if i == 0 {
+        submit(bay, "bay", 5, ["hill"]).status()
+      } else {
+        admin().delete("/centers/hill").status()
+      }
+    })
+
+    is_kept = admin().get("/centers/hill").status() == 200
+    expect statuses == if is_kept { [204, 409] } else { [400, 204] }
+    expect admin().get("/centers/bay").int_at("backups.size") == Int(is_kept)
+  })
+}
+
 // ## Accounts
 
 test "a manager has a center, and a planner has none" {
@@ -89,6 +129,25 @@ test "only planners hand out tokens, and one ends when it's replaced or its acco
     expect admin().post("/accounts/1/token", "").status() == 201
     expect admin().delete("/accounts/2").status() == 204
     expect bay.get("/accounts").status() == 401 and hill.get("/accounts").status() == 401
+  })
+}
+
+test "a manager can do none of a planner's jobs" {
+  with_server(() => {
+    pose_gale()
+    lake = add_manager("lake")
+    for path in ["/accounts", "/storms", "/storms/gale", "/storms/gale/report"] {
+      expect lake.get(path).status() == 403
+    }
+
+    for path in ["/accounts/1", "/centers/lake", "/storms/gale"] {
+      expect lake.delete(path).status() == 403
+    }
+
+    expect lake.put("/centers/lake", `{"name":"Mine"}`).status() == 403
+    expect lake.put("/storms/gale", `{"name":"Mine","calls":{}}`).status() == 403
+    expect anonymous().get("/centers").status() == 401
+    expect anonymous().get("/centers/lake").status() == 401
   })
 }
 
