@@ -23,10 +23,7 @@ pub fn best(scenario: Scenario) -> Agreement? {
   // Nothing rings for less than 0 seconds, so the first to be chosen has to save a call.
   var chosen: Agreement? = none, least_harm = (before.unanswered.sum(), 0)
   for center in 0..scenario.centers.size {
-    areas = areas_reading_list(scenario.centers, routes, center)
-    for backup, other in scenario.centers {
-      if backup == center or scenario.centers[center].backups.has(backup) { continue }
-      rerouted = areas.filter(area => other.dispatches_for[area])
+    for backup, rerouted in rerouted_by_backup(scenario.centers, routes, center) {
       if rerouted.is_empty() { continue }
 
       agreement = Agreement { center, backup }
@@ -38,15 +35,26 @@ pub fn best(scenario: Scenario) -> Agreement? {
   chosen
 }
 
-// The areas that have excess calls, and `center` on their route. No other area's calls can follow
-// that center's list.
-fn areas_reading_list(centers: [Center], routes: [List<Size>], center: Size) -> List<Size> {
-  var areas = List<Size>()
-  for area, home in centers {
-    if home.offered > home.room() and routes[area].has(center) { areas.push(area) }
+// For each backup that `center` could add, the areas whose excess calls would reach it sooner. It
+// makes no difference to an area that never gets to this list, or has met that backup by its end.
+fn rerouted_by_backup(centers: [Center], routes: [List<Size>], center: Size) -> List<List<Size>> {
+  var rerouted = List.filled(centers.size, List<Size>())
+  for area, route in routes {
+    if centers[area].offered <= centers[area].room() { continue }
+    round = route.find(center) else continue
+
+    var is_met = List.filled(centers.size, false)
+    is_met[area] = true
+    for tried in route[..round + 1] {
+      for backup in centers[tried].backups { is_met[backup] = true }
+    }
+
+    for backup, other in centers {
+      if other.dispatches_for[area] and not is_met[backup] { rerouted[backup].push(area) }
+    }
   }
 
-  areas
+  rerouted
 }
 
 // The calls that go unanswered, and the seconds that all the others ring, once the `rerouted` areas

@@ -84,6 +84,7 @@ def main():
         wait_for_server()
         add_centers()
         run_storm(areas_per_center=10)
+        run_storm(areas_per_center=len(CODES))
     finally:
         server.terminate()
         server.wait()
