@@ -14,3 +14,18 @@
 5. Nobody goes unanswered while a center that they rang has room.
 6. The suggested agreement saves as many calls as the report says, and no other would save more.
 7. Nobody changes a center's plan except its own managers and the planners.
+
+## Other rules
+- A hop to a closed center takes a round and its ringing time, like a hop to a full one, and its list is still followed.
+- A center that can't dispatch for an area costs that area's calls no time, and they don't follow its list. A plan may still name it, since it may serve other areas' calls that come through.
+- A center always dispatches for its own area, whether or not its plan lists it.
+- Calls that reach a backup in an earlier round get its desks first, however long they have rung.
+- Where a proportional share isn't whole, the running total is rounded down in the order of the areas' codes. So of two equal areas, the later code gets an odd desk.
+- A call that would be answered after exactly `max_ring_seconds` is answered.
+- The best agreement saves the most calls in the region as a whole, even if it leaves one area worse off, which the report shows. A tie goes to the least total ringing of answered calls, and then to the first center and backup by code. If none saves a call, it's null.
+- A backup is listed as shared if calls from two or more other areas rang it in that storm. Those that turned away the most come first.
+- Until its plan is submitted, a center has no capacity and no backups, and rings for 15 seconds. Reports name such centers.
+- An area that a storm leaves out makes no calls.
+- Reports aren't stored, so the same storm's report changes when the plans do.
+- A center can't be deleted while a storm or another center's backups name it. Deleting it deletes its managers' accounts, and takes its area off other centers' `dispatches_for`.
+- One database holds one region.

@@ -1,3 +1,73 @@
 # Emergency Call Overflow Plans
 
-An HTTP service on Postgres that follows unanswered emergency calls from each dispatch center to its backups.
+An HTTP service on Postgres that follows unanswered emergency calls from each dispatch center to its backups. Managers submit their centers' capacities and backups, and a planner poses a storm. The report says where the calls land, which go unanswered, which backups several areas lean on, and which single added agreement would help most.
+
+## Running it
+
+    stet build
+    export ADMIN_TOKEN=$(openssl rand -hex 16)
+    kit/bin/with-database tmp/main &
+
+That uses a development database, for which Postgres 14 or later has to be installed. To use your own, set `DATABASE_URL` and run `tmp/main`. It listens on `HOST` and `PORT`, which default to 127.0.0.1 and 8080, and prints `ready` once it does. `ADMIN_TOKEN` signs in as a planner.
+
+## An example
+
+Bay and Hill both count on Metro, and nobody has asked Upland.
+
+    api() { curl -s -X "$1" "127.0.0.1:8080$2" -H "Authorization: Bearer $ADMIN_TOKEN" ${3:+--json "$3"}; }
+
+    for center in bay hill metro upland; do api PUT /centers/$center "{\"name\": \"$center\"}"; done
+    api PUT /centers/bay/plan    '{"capacity": 40, "ring_seconds": 15, "backups": ["metro"], "dispatches_for": []}'
+    api PUT /centers/hill/plan   '{"capacity": 30, "ring_seconds": 15, "backups": ["metro"], "dispatches_for": []}'
+    api PUT /centers/metro/plan  '{"capacity": 100, "ring_seconds": 20, "backups": [], "dispatches_for": ["bay", "hill"]}'
+    api PUT /centers/upland/plan '{"capacity": 80, "ring_seconds": 20, "backups": [], "dispatches_for": ["bay", "hill"]}'
+    api PUT /storms/gale '{"name": "Gale", "calls": {"bay": 60, "hill": 50, "metro": 80, "upland": 20}, "closed": ["bay"]}'
+    api GET /storms/gale/report
+
+The report begins:
+
+    {"storm": "gale", "centers_without_plans": [], "offered": 210, "answered": 150, "unanswered": 60,
+     "best_agreement": {"center": "metro", "backup": "upland", "calls_saved": 60, "areas": [
+       {"area": "bay", "unanswered_before": 45, "unanswered_after": 0},
+       {"area": "hill", "unanswered_before": 15, "unanswered_after": 0}]},
+     "shared_backups": [
+       {"center": "metro", "areas": ["bay", "hill"], "room_after_own_calls": 20, "arrived": 80, "turned_away": 60}],
+
+Then `areas` follows each area's calls hop by hop, with how long they had rung, how many arrived and how many were answered. If any were left, it says why: `no_backup_left` or `rang_too_long`. Last, `centers` has each center's own calls, overflow calls and spare capacity.
+
+## How calls move
+
+Each center serves one area, which goes by the center's code. In round 0, every center answers its own area. In each later round, the calls that are left ring at one more center: first their own center's backups in order, then those backups' backups, and so on. They skip a center that they've tried, or that can't dispatch for their area. Each hop adds the `ring_seconds` of the center that didn't answer. If the storm has a `max_ring_seconds`, callers hang up rather than ring for longer.
+
+## Routes
+
+Each but `GET /healthz` needs a bearer token.
+
+| Route | Who | What it does |
+|-|-|-|
+| `GET /centers`, `GET /centers/:code` | Anyone signed in | Shows plans, and whose backup each center is |
+| `PUT /centers/:code/plan` | Its managers, or a planner | Replaces the center's plan |
+| `PUT`, `DELETE /centers/:code` | A planner | Adds, renames or deletes a center |
+| `GET /storms`, and `GET`, `PUT`, `DELETE /storms/:code` | A planner | Lists, shows, poses or deletes storms |
+| `GET /storms/:code/report` | A planner | Runs the storm against the plans as they stand |
+| `POST /accounts` | A planner | Adds an account, as in `{"name": "Ann", "role": "manager", "center": "bay"}`. A `planner` has no center |
+| `POST /accounts/:id/token` | A planner | Gives the account a token, and ends its last one |
+| `GET /accounts`, `DELETE /accounts/:id` | A planner | Lists or deletes accounts |
+
+Storms and accounts are listed in pages: pass a reply's `next` as `?after=`.
+
+A code has up to 40 lowercase letters, digits or hyphens. A region has up to 200 centers, each with up to 20 backups. A capacity or an area's volume is at most 10,000,000 calls, and a time is 1 to 86,400 seconds. A report on 200 swamped centers takes under a second if each dispatches for ten areas, and up to about a minute if each dispatches for all of them.
+
+## What's proved, and what's tested
+
+Proved of the calculation, for any plans and storm on which it finishes:
+- Answered and unanswered calls add up exactly to the calls offered, for each area and for the region.
+- An open center answers as many of its own callers as its capacity allows, and never exceeds that capacity. A closed one answers nothing.
+- Calls are only answered along their area's route. A route never returns to a center, and only goes on to a named backup that can dispatch for the area.
+- If an area has unanswered calls, every center on its route is full.
+
+Only tested:
+- That the suggested agreement is the best one and saves what the report says, that a route has every backup in the right order, that desks are shared in proportion, and the hops, ringing times and reasons in a report. These are compared on 3,000 small regions with a model that follows one call at a time and tries every agreement.
+- The list of shared backups, who may do what, storing plans and storms, and getting them to the calculation and its report out as JSON. A script runs the largest region through the built program.
+
+Inputs are checked as they arrive. Indexes and overflow are checked at run time where they aren't proved safe.
