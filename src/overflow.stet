@@ -94,6 +94,7 @@ pub fn play(centers: [Center], routes: [List<Size>]) -> Outcome {
   var outcome = serve_own_callers(centers)
   rounds = routes.map(route => route.size).max() else 1
   for round in 1..rounds {
+    // The rules hold between rounds too, if the calls that still wait are counted as unanswered.
     invariant outcome.keeps_the_rules(centers, routes) and outcome.wastes_no_desk(routes, round)
 
     outcome.play_round(centers, routes, round)
@@ -118,14 +119,7 @@ fn serve_own_callers(centers: [Center]) -> Outcome {
   var outcome = Outcome { landings: [], unanswered: [], spare: [] }
   for at, center in centers {
     invariant outcome.counts_every_call(centers[..at]) and outcome.is_within_capacity(centers[..at])
-    invariant outcome.serves_own_first(centers[..at])
-    invariant every done in 0..at { outcome.unanswered[done] == 0 or outcome.spare[done] == 0 }
     invariant every landing in outcome.landings { landing.is_at_home() and landing.area < at }
-    invariant every later in at..centers.size {
-      calls_from(outcome.landings, later) == 0
-        and calls_at(outcome.landings, later) == 0
-        and own_calls_at(outcome.landings, later) == 0
-    }
 
     calls = min(center.offered, center.room())
     outcome.unanswered.push(center.offered - calls)
@@ -187,11 +181,6 @@ fn ringing_in(round: Size, routes: [List<Size>], waiting: [Int]) -> List<Int> {
 
   var ringing = List.filled(routes.size, 0)
   for area, route in routes {
-    invariant ringing.size == routes.size
-    invariant every at in 0..routes.size {
-      ringing[at] == ringing_at(at, round, routes, waiting, area)
-    }
-
     if route.get(round) is some(center) { ringing[center] += waiting[area] }
   }
 

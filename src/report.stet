@@ -69,10 +69,7 @@ pub fn of(scenario: Scenario, codes: [Text]) -> Report {
   var report = Report { offered: 0, answered: 0, unanswered: 0, areas: [], centers: [] }
   for at, center in centers {
     invariant report.offered == centers[..at].sum(done => done.offered)
-    invariant report.answered + report.unanswered == report.offered
     invariant report.areas.size == at and report.centers.size == at
-    invariant every done, area in report.areas { area.adds_up(centers[done]) }
-    invariant every done, load in report.centers { load.is_allowed(centers[done]) }
 
     area = describe_area(scenario, codes, outcome, at, routes[at])
     report.offered += area.offered

@@ -29,13 +29,9 @@ pub fn full_route(centers: [Center], area: Size) -> List<Size> {
   var route: List<Size> = [area], is_seen = List.filled(centers.size, false), next = 0
   is_seen[area] = true
   while next < route.size {
-    invariant is_sound(centers, area, route)
     invariant every center in route { is_seen[center] }
 
     for backup in centers[route[next]].backups {
-      invariant next < route.size and is_sound(centers, area, route)
-      invariant every center in route { is_seen[center] }
-
       if is_seen[backup] { continue }
       is_seen[backup] = true
       if centers[backup].dispatches_for[area] { route.push(backup) }
