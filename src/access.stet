@@ -39,7 +39,7 @@ pub fn sign_in(request: http.SignInRequest, admin_token: keys.Key) -> auth.SignI
 }
 
 // Someone who may change the plan of the center in the path: one of its managers, or a planner.
-pub check PlanEditor { pub center: Text }
+pub check PlanEditor { pub center: Code }
 
 pub data InCenter { code: Code }
 
@@ -47,7 +47,7 @@ pub PlanEditor is verbs.Caller<Text> {
   checks = ["manages the center"]
 
   fn admit(take by: MaybeStaff<Text>, given: InCenter, edit tx: Tx) -> PlanEditor {
-    center = error.found(tx.one<Text>("select code from {centers()} where code = {given.code}"))
+    center = error.found(tx.one<Code>("select code from {centers()} where code = {given.code}"))
     own_account = Accounts.readable(by.caller.owner())
     if by.staff is none
         and tx.one<Int>("select id from {own_account} where center = {center}") is none {
