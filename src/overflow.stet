@@ -1,5 +1,6 @@
 // Passes a storm's calls along their routes in rounds. In round 0 each area's calls ring at its own
 // center, and in round n those that are still waiting ring at the nth center after it.
+import ./rounds { Standing, quota, ringing_at }
 import ./routing
 import ./scenario { Center }
 
@@ -71,14 +72,16 @@ pub spec fn Outcome.follows(self, routes: [List<Size>]) -> Bool {
   }
 }
 
-// If an area has unanswered calls, each center that they rang in the first `rounds` rounds is full.
-pub spec fn Outcome.wastes_no_desk(self, routes: [List<Size>], rounds: Int) -> Bool {
+// If an area has unanswered calls, each center that they rang in the first `count` rounds is full.
+pub spec fn Outcome.wastes_no_desk(self, routes: [List<Size>], count: Int) -> Bool {
   every area in 0..routes.size {
-    every round in 0..min(rounds, routes[area].size) {
+    every round in 0..min(count, routes[area].size) {
       @unanswered.get(area) == 0 or @spare.get(routes[area][round]) == 0
     }
   }
 }
+
+pub spec fn Outcome.standing(self) -> Standing { Standing { waiting: @unanswered, spare: @spare } }
 
 // ## The rounds
 
@@ -90,15 +93,19 @@ pub fn play(centers: [Center], routes: [List<Size>]) -> Outcome {
   claim result.serves_own_first(centers)
   claim result.follows(routes)
   claim result.wastes_no_desk(routes, Int.max_value())
+  claim result.standing() == rounds.at_end(centers, routes)
 
   var outcome = serve_own_callers(centers)
-  rounds = routes.map(route => route.size).max() else 1
-  for round in 1..rounds {
+  longest = routes.map(route => route.size).max() else 1
+  for round in 1..longest {
     // The rules hold between rounds too, if the calls that still wait are counted as unanswered.
     invariant outcome.keeps_the_rules(centers, routes) and outcome.wastes_no_desk(routes, round)
+    invariant outcome.standing() == rounds.after(centers, routes, round - 1)
 
     outcome.play_round(centers, routes, round)
   }
+
+  proof rounds.nothing_happens_later(centers, routes, longest - 1, centers.size)
 
   outcome
 }
@@ -115,6 +122,10 @@ fn serve_own_callers(centers: [Center]) -> Outcome {
   claim result.serves_own_first(centers)
   claim every at in 0..centers.size { result.unanswered[at] == 0 or result.spare[at] == 0 }
   claim every landing in result.landings { landing.is_at_home() and landing.area < centers.size }
+  claim every at, center in centers {
+    result.unanswered[at] == max(center.offered - center.room(), 0)
+      and result.spare[at] == max(center.room() - center.offered, 0)
+  }
 
   var outcome = Outcome { landings: [], unanswered: [], spare: [] }
   for at, center in centers {
@@ -137,9 +148,12 @@ spec fn Landing.is_at_home(self) -> Bool { @center == @area and @round == 0 and 
 fn Outcome.play_round(edit self, centers: [Center], routes: [List<Size>], round: Size) {
   proved require round >= 1 and routing.are_sound(centers, routes)
   proved require @keeps_the_rules(centers, routes) and @wastes_no_desk(routes, round)
+  proved require @standing() == rounds.after(centers, routes, round - 1)
   claim @keeps_the_rules(centers, routes) and @wastes_no_desk(routes, round + 1)
+  claim @standing() == rounds.after(centers, routes, round)
 
   spec waiting = @unanswered
+  spec before = @standing()
   ringing = ringing_in(round, routes, @unanswered)
   room = copy @spare
   var ahead = List.filled(centers.size, 0)
@@ -147,6 +161,10 @@ fn Outcome.play_round(edit self, centers: [Center], routes: [List<Size>], round:
     invariant @keeps_the_rules(centers, routes) and @wastes_no_desk(routes, round)
     invariant ahead.size == centers.size
     invariant every later in area..routes.size { @unanswered[later] == waiting[later] }
+    invariant every done in 0..area {
+      @unanswered[done] == waiting[done] - before.answered_from(done, round, routes)
+    }
+
     invariant every at in 0..centers.size {
       ahead[at] == ringing_at(at, round, routes, waiting, area)
     }
@@ -187,24 +205,6 @@ fn ringing_in(round: Size, routes: [List<Size>], waiting: [Int]) -> List<Int> {
   ringing
 }
 
-// The calls of the first `areas` areas that ring at a center in this round.
-spec fn ringing_at(
-  center: Int,
-  round: Int,
-  routes: [List<Size>],
-  waiting: [Int],
-  areas: Int,
-) -> Int {
-  if areas <= 0 or areas > routes.size { return 0 }
-  last = areas - 1
-  ringing_at(center, round, routes, waiting, last)
-    + if routes[last].get(round) is some(at) and at == center {
-      waiting.get(last) else 0
-    } else {
-      0
-    }
-}
-
 // ## Sharing a center's last desks
 
 // How many of an area's `calls` a center answers, if it has `room` and `ringing` calls reach it at
@@ -224,11 +224,4 @@ fn share(calls: Int, ahead: Int, ringing: Int, room: Int) -> Int {
 
   if ringing <= room { return calls }
   (ahead + calls) * room / ringing - ahead * room / ringing
-}
-
-// How many of the `first` calls are answered.
-spec fn quota(first: Int, ringing: Int, room: Int) -> Int {
-  claim if 0 <= first <= ringing and room >= 0 { result <= room }
-
-  if ringing <= room or ringing <= 0 { first } else { first * room / ringing }
 }

@@ -101,6 +101,13 @@ pub spec fn planned_route(scenario: Scenario, area: Size) -> [Size] {
   reached(scenario, planned_full_route(scenario.centers, area))
 }
 
+pub spec fn planned_routes(scenario: Scenario) -> [List<Size>] {
+  claim result.size == scenario.centers.size
+  claim every area in 0..result.size { result[area] == planned_route(scenario, area) }
+
+  range_list(0, scenario.centers.size).map(area => planned_route(scenario, area))
+}
+
 // ## The routes
 
 // Every center that the area's calls could try: its own, then its backups in order, then each of
@@ -175,7 +182,7 @@ pub fn route(scenario: Scenario, area: Size) -> List<Size> {
 // Each area's route.
 pub fn routes(scenario: Scenario) -> List<List<Size>> {
   claim are_sound(scenario.centers, result)
-  claim every area, found in result { found == planned_route(scenario, area) }
+  claim result == planned_routes(scenario)
 
   List.filled_by(scenario.centers.size, area => route(scenario, area))
 }
