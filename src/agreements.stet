@@ -1,7 +1,10 @@
 // Finds the one added agreement that would help most, by replaying the storm with each of them.
 // Counting spare desks wouldn't do: a new backup changes who reaches which desks first, so it can
 // help an area that never uses it, or take desks from one that had no other.
+part proofs/agreements
+
 import ./overflow
+import ./rounds
 import ./routing
 import ./scenario { Center, Scenario }
 
@@ -9,25 +12,87 @@ import ./scenario { Center, Scenario }
 pub data Agreement { center: Size, backup: Size }
 
 pub fn Agreement.added_to(self, take scenario: Scenario) -> Scenario {
+  claim @is_all_that_differs(old scenario, result)
+
   scenario.centers[@center].backups.push(@backup)
   scenario
 }
 
+// ## The rules
+
+// `after` has this backup at the end of this center's list, and is otherwise the same as `before`.
+pub spec fn Agreement.is_all_that_differs(self, before: Scenario, after: Scenario) -> Bool {
+  @center < before.centers.size
+    and after.max_ring_seconds == before.max_ring_seconds
+    and after.centers.size == before.centers.size
+    and every at, center in after.centers {
+      was = before.centers[at]
+      center == Center { ..was, backups: center.backups }
+        and center.backups == if at == @center { was.backups + [@backup] } else { was.backups }
+    }
+}
+
+// Each area's unanswered calls, if the whole storm is played with no shortcuts.
+pub spec fn unanswered_by_area(scenario: Scenario) -> [Int] {
+  rounds.at_end(scenario.centers, routing.planned_routes(scenario)).waiting
+}
+
+pub spec fn unanswered_in(scenario: Scenario) -> Int { unanswered_by_area(scenario).sum() }
+
+// Whether at least this many calls go unanswered, whichever center adds whichever backup.
+pub spec fn none_leaves_fewer(scenario: Scenario, calls: Int) -> Bool {
+  every center in 0..scenario.centers.size {
+    every backup in 0..scenario.centers.size {
+      Agreement { center, backup }.leaves_at_least(scenario, calls)
+    }
+  }
+}
+
+pub spec fn Agreement.leaves_at_least(self, scenario: Scenario, calls: Int) -> Bool {
+  every changed: Scenario {
+    if @is_all_that_differs(scenario, changed) { unanswered_in(changed) >= calls }
+  }
+}
+
+// ## The search
+
 // The agreement that leaves the fewest calls unanswered, or none if no agreement saves a call. Of
 // those that tie, it's the one whose answered calls ring least in all, and then the first.
 pub fn best(scenario: Scenario) -> Agreement? {
+  claim if result is none { none_leaves_fewer(scenario, unanswered_in(scenario)) }
+  claim if result is some(chosen) {
+    chosen.center < scenario.centers.size and chosen.backup < scenario.centers.size
+  }
+
+  claim every changed: Scenario {
+    if result is some(chosen) and chosen.is_all_that_differs(scenario, changed) {
+      unanswered_in(changed) < unanswered_in(scenario)
+        and none_leaves_fewer(scenario, unanswered_in(changed))
+    }
+  }
+
   routes = routing.routes(scenario)
   before = overflow.play(scenario.centers, routes)
-  if before.unanswered.sum() == 0 or before.spare.sum() == 0 { return none }
+  if before.unanswered.sum() == 0 or before.spare.sum() == 0 {
+    proof nothing_helps(scenario)
+    return none
+  }
 
   // Nothing rings for less than 0 seconds, so the first to be chosen has to save a call.
   var chosen: Agreement? = none, least_harm = (before.unanswered.sum(), 0)
   for center in 0..scenario.centers.size {
+    invariant is_best_so_far(scenario, chosen, least_harm, center, 0)
+
     for backup, rerouted in rerouted_by_backup(scenario.centers, routes, center) {
-      if rerouted.is_empty() { continue }
+      invariant is_best_so_far(scenario, chosen, least_harm, center, backup)
 
       agreement = Agreement { center, backup }
-      harm = harm_after(agreement.added_to(copy scenario), copy routes, rerouted)
+      if rerouted.is_empty() {
+        proof changes_nothing(scenario, agreement)
+        continue
+      }
+
+      harm = harm_after(scenario, agreement, copy routes, rerouted)
       if harm < least_harm { (chosen, least_harm) = (agreement, harm) }
     }
   }
@@ -38,18 +103,49 @@ pub fn best(scenario: Scenario) -> Agreement? {
 // For each backup that `center` could add, the areas whose excess calls would reach it sooner. It
 // makes no difference to an area that never gets to this list, or has met that backup by its end.
 fn rerouted_by_backup(centers: [Center], routes: [List<Size>], center: Size) -> List<List<Size>> {
+  claim result.size == centers.size
+  claim every backup, areas in result {
+    every area in 0..routes.size {
+      if may_reroute(centers, area, routes[area], center, backup) { areas.has(area) }
+    }
+  }
+
   var rerouted = List.filled(centers.size, List<Size>())
   for area, route in routes {
+    invariant rerouted.size == centers.size
+    invariant every backup, areas in rerouted {
+      every done in 0..area {
+        if may_reroute(centers, done, routes[done], center, backup) { areas.has(done) }
+      }
+    }
+
     if centers[area].offered <= centers[area].room() { continue }
     round = route.find(center) else continue
 
     var is_met = List.filled(centers.size, false)
     is_met[area] = true
     for tried in route[..round + 1] {
-      for backup in centers[tried].backups { is_met[backup] = true }
+      invariant is_met.size == centers.size and every other in 0..centers.size {
+        if is_met[other] { is_met_by(centers, area, route, round, other) }
+      }
+
+      for backup in centers[tried].backups {
+        invariant is_met.size == centers.size and every other in 0..centers.size {
+          if is_met[other] { is_met_by(centers, area, route, round, other) }
+        }
+
+        is_met[backup] = true
+      }
     }
 
+    spec before = rerouted
     for backup, other in centers {
+      invariant rerouted.size == centers.size
+      invariant every at, areas in rerouted { before[at].is_prefix_of(areas) }
+      invariant every done in 0..backup {
+        if may_reroute(centers, area, route, center, done) { rerouted[done].has(area) }
+      }
+
       if other.dispatches_for[area] and not is_met[backup] { rerouted[backup].push(area) }
     }
   }
@@ -58,11 +154,52 @@ fn rerouted_by_backup(centers: [Center], routes: [List<Size>], center: Size) -> 
 }
 
 // The calls that go unanswered, and the seconds that all the others ring, once the `rerouted` areas
-// have taken up the scenario's new agreement.
-fn harm_after(scenario: Scenario, take routes: List<List<Size>>, rerouted: [Size]) -> (Int, Int) {
+// have taken up the agreement.
+fn harm_after(
+  scenario: Scenario,
+  agreement: Agreement,
+  take routes: List<List<Size>>,
+  rerouted: [Size],
+) -> (Int, Int) {
   proved require routing.are_sound(scenario.centers, routes)
+    and routes == routing.planned_routes(scenario)
+  proved require every area, route in routes {
+    if may_reroute(scenario.centers, area, route, agreement.center, agreement.backup) {
+      rerouted.has(area)
+    }
+  }
 
-  for area in rerouted { routes[area] = routing.route(scenario, area) }
-  outcome = overflow.play(scenario.centers, routes)
-  (outcome.unanswered.sum(), outcome.total_ring_seconds(scenario.centers, routes))
+  claim agreement.leaves(scenario, result.0) and result.1 >= 0
+
+  changed = agreement.added_to(copy scenario)
+  for done, area in rerouted {
+    invariant routing.are_sound(changed.centers, routes)
+    invariant every at, route in routes {
+      route == routing.planned_route(if rerouted[..done].has(at) { changed } else { scenario }, at)
+    }
+
+    routes[area] = routing.route(changed, area)
+  }
+
+  outcome = overflow.play(changed.centers, routes)
+  prove every area in 0..routes.size {
+    if rounds.has_excess(scenario.centers, area) {
+      routes[area] == routing.planned_route(changed, area)
+    }
+  } by {
+    keeps_its_route(scenario, changed, agreement, area)
+  }
+
+  proof rounds.only_the_excess_travels(
+    changed.centers,
+    routes,
+    changed.centers,
+    routing.planned_routes(changed),
+    changed.centers.size,
+  )
+  prove every other: Scenario {
+    if agreement.is_all_that_differs(scenario, other) { other == changed }
+  }
+
+  (outcome.unanswered.sum(), outcome.total_ring_seconds(changed.centers, routes))
 }

@@ -1,5 +1,7 @@
 // What each round of a storm has to do, said in arithmetic. None of it runs. The code in
 // overflow.stet is proved to match it, so that a proof can compare storms that were never played.
+part proofs/rounds
+
 import ./scenario { Center }
 
 // For each area, the calls that nobody has answered yet, and for each center, its free desks.
@@ -71,19 +73,7 @@ pub spec fn quota(first: Int, ringing: Int, room: Int) -> Int {
   if ringing <= room or ringing <= 0 { first } else { first * room / ringing }
 }
 
-// ## What follows
-
-pub proof fn nothing_happens_later(centers: [Center], routes: [List<Size>], last: Int, round: Int) {
-  require 0 <= last <= round, every route in routes { route.size <= last + 1 }
-  claim after(centers, routes, round) == after(centers, routes, last)
-
-  if round > last {
-    nothing_happens_later(centers, routes, last, round - 1)
-    before = after(centers, routes, round - 1)
-    prove every center in 0..centers.size {
-      every areas in 0..routes.size + 1 {
-        ringing_at(center, round, routes, before.waiting, areas) == 0
-      }
-    }
-  }
+// Whether the area makes more calls than its own center can answer.
+pub spec fn has_excess(centers: [Center], area: Int) -> Bool {
+  0 <= area < centers.size and centers[area].offered > centers[area].room()
 }

@@ -77,6 +77,17 @@ pub spec fn after_lists(centers: [Center], area: Size, count: Int) -> [Size] {
   with_list(centers, area, before, backups_of(centers, center))
 }
 
+// Later lists only add to the end of a route, and it's over once it has no list left to follow.
+pub proof fn only_grows(centers: [Center], area: Size, count: Int, later: Int) {
+  require 0 <= count <= later
+  claim after_lists(centers, area, count).is_prefix_of(after_lists(centers, area, later))
+  claim if after_lists(centers, area, count).size <= count {
+    after_lists(centers, area, later) == after_lists(centers, area, count)
+  }
+
+  if count < later { only_grows(centers, area, count, later - 1) }
+}
+
 pub spec fn planned_full_route(centers: [Center], area: Size) -> [Size] {
   after_lists(centers, area, centers.size)
 }

@@ -1,0 +1,232 @@
+// Why the search's shortcuts lose nothing.
+part of agreements
+
+spec fn Agreement.leaves(self, scenario: Scenario, calls: Int) -> Bool {
+  every changed: Scenario {
+    if @is_all_that_differs(scenario, changed) { unanswered_in(changed) == calls }
+  }
+}
+
+// Of the agreements that come before this center and backup, `chosen` leaves the fewest calls.
+spec fn is_best_so_far(
+  scenario: Scenario,
+  chosen: Agreement?,
+  harm: (Int, Int),
+  center: Int,
+  backup: Int,
+) -> Bool {
+  size = scenario.centers.size
+  (if chosen is some(agreement) {
+    agreement.center < size
+      and agreement.backup < size
+      and agreement.leaves(scenario, harm.0)
+      and harm.0 < unanswered_in(scenario)
+  } else {
+    harm.0 == unanswered_in(scenario) and harm.1 == 0
+  })
+    and every tried in 0..size {
+      every added in 0..size {
+        if tried < center or (tried == center and added < backup) {
+          Agreement { center: tried, backup: added }.leaves_at_least(scenario, harm.0)
+        }
+      }
+    }
+}
+
+// Whether the area's calls have met `backup` by the end of the list of this round's center.
+spec fn is_met_by(centers: [Center], area: Int, route: [Size], round: Int, backup: Int) -> Bool {
+  backup == area or any earlier in 0..min(round + 1, route.size) {
+    any named in routing.backups_of(centers, route[earlier]) { named == backup }
+  }
+}
+
+// Whether the area has excess calls, which would reach `backup` sooner if `center` added it.
+spec fn may_reroute(
+  centers: [Center],
+  area: Int,
+  route: [Size],
+  center: Size,
+  backup: Int,
+) -> Bool {
+  round = route.find(center) else return false
+  rounds.has_excess(centers, area)
+    and routing.can_dispatch(centers, backup, area)
+    and not is_met_by(centers, area, route, round, backup)
+}
+
+// ## Giving up early
+
+// No agreement changes the calls or the desks, so none can help if either has run out.
+proof fn nothing_helps(scenario: Scenario) {
+  require {
+    end = rounds.at_end(scenario.centers, routing.planned_routes(scenario))
+    end.waiting.sum() == 0 or end.spare.sum() == 0
+  }
+
+  claim none_leaves_fewer(scenario, unanswered_in(scenario))
+
+  rounds.keeps_count(scenario.centers, routing.planned_routes(scenario), scenario.centers.size)
+  prove every agreement: Agreement {
+    every changed: Scenario {
+      if agreement.is_all_that_differs(scenario, changed) {
+        unanswered_in(changed) >= unanswered_in(scenario)
+      }
+    }
+  } by {
+    rounds.keeps_count(changed.centers, routing.planned_routes(changed), changed.centers.size)
+    prove rounds.after(changed.centers, routing.planned_routes(changed), 0)
+      == rounds.after(scenario.centers, routing.planned_routes(scenario), 0)
+  }
+}
+
+// ## Skipping agreements and areas
+
+proof fn changes_nothing(scenario: Scenario, agreement: Agreement) {
+  require routing.are_sound(scenario.centers, routing.planned_routes(scenario))
+  require every area in 0..scenario.centers.size {
+    not may_reroute(
+      scenario.centers,
+      area,
+      routing.planned_route(scenario, area),
+      agreement.center,
+      agreement.backup,
+    )
+  }
+
+  claim agreement.leaves(scenario, unanswered_in(scenario))
+
+  prove every changed: Scenario {
+    if agreement.is_all_that_differs(scenario, changed) {
+      unanswered_in(changed) == unanswered_in(scenario)
+    }
+  } by {
+    prove every area in 0..scenario.centers.size {
+      if rounds.has_excess(scenario.centers, area) {
+        routing.planned_route(changed, area) == routing.planned_route(scenario, area)
+      }
+    } by {
+      keeps_its_route(scenario, changed, agreement, area)
+    }
+
+    rounds.only_the_excess_travels(
+      scenario.centers,
+      routing.planned_routes(scenario),
+      changed.centers,
+      routing.planned_routes(changed),
+      scenario.centers.size,
+    )
+  }
+}
+
+proof fn keeps_its_route(scenario: Scenario, changed: Scenario, agreement: Agreement, area: Size) {
+  require agreement.is_all_that_differs(scenario, changed)
+    and rounds.has_excess(scenario.centers, area)
+  require routing.is_sound(scenario.centers, area, routing.planned_route(scenario, area))
+  claim may_reroute(
+    scenario.centers,
+    area,
+    routing.planned_route(scenario, area),
+    agreement.center,
+    agreement.backup,
+  ) or routing.planned_route(changed, area) == routing.planned_route(scenario, area)
+
+  route = routing.planned_route(scenario, area)
+  if may_reroute(scenario.centers, area, route, agreement.center, agreement.backup) { return }
+
+  // The two full routes agree on all that callers reach, and on the center after that.
+  follows_the_same_lists(scenario, changed, agreement, area, route.size)
+  routing.only_grows(scenario.centers, area, route.size, scenario.centers.size)
+  routing.only_grows(changed.centers, area, route.size, scenario.centers.size)
+  full = routing.planned_full_route(scenario.centers, area)
+  changed_full = routing.planned_full_route(changed.centers, area)
+  prove route.is_prefix_of(changed_full)
+    and (route.size < full.size) == (route.size < changed_full.size)
+  prove every round in 0..route.size + 1 {
+    routing.waits_through(changed, changed_full[..round])
+      == routing.waits_through(scenario, full[..round])
+  } by {
+    prove changed_full[..round] == full[..round]
+    rings_as_long(scenario, changed, agreement, full[..round])
+  }
+
+  prove routing.planned_route(changed, area).size == route.size
+}
+
+proof fn rings_as_long(scenario: Scenario, changed: Scenario, agreement: Agreement, tried: [Size]) {
+  require agreement.is_all_that_differs(scenario, changed)
+  claim routing.seconds_at(changed.centers, tried) == routing.seconds_at(scenario.centers, tried)
+}
+
+// Either the route never comes to the longer list, or the new backup adds nothing to it.
+proof fn follows_the_same_lists(
+  scenario: Scenario,
+  changed: Scenario,
+  agreement: Agreement,
+  area: Size,
+  count: Int,
+) {
+  require agreement.is_all_that_differs(scenario, changed)
+    and rounds.has_excess(scenario.centers, area)
+  require routing.is_sound(scenario.centers, area, routing.planned_route(scenario, area))
+  require not may_reroute(
+    scenario.centers,
+    area,
+    routing.planned_route(scenario, area),
+    agreement.center,
+    agreement.backup,
+  )
+  require 0 <= count <= routing.planned_route(scenario, area).size
+  claim routing.after_lists(changed.centers, area, count)
+    == routing.after_lists(scenario.centers, area, count)
+
+  if count == 0 { return }
+  follows_the_same_lists(scenario, changed, agreement, area, count - 1)
+  centers = scenario.centers
+  route = routing.planned_route(scenario, area)
+  before = routing.after_lists(centers, area, count - 1)
+  routing.only_grows(centers, area, count - 1, centers.size)
+  prove before.get(count - 1) == route[count - 1]
+  list = routing.backups_of(centers, route[count - 1])
+  adds_the_same_backups(scenario, changed, agreement, area, before, list)
+
+  if route[count - 1] == agreement.center {
+    prove route.find(agreement.center) == count - 1
+    after = routing.after_lists(centers, area, count)
+    if routing.can_dispatch(centers, agreement.backup, area) {
+      prove is_met_by(centers, area, route, count - 1, agreement.backup)
+      routing.only_grows(centers, area, 0, count)
+      prove every earlier in 0..count {
+        every named in routing.backups_of(centers, route[earlier]) {
+          if routing.can_dispatch(centers, named, area) { after.has(named) }
+        }
+      } by {
+        routing.only_grows(centers, area, earlier, centers.size)
+        routing.only_grows(centers, area, earlier + 1, count)
+        prove routing.after_lists(centers, area, earlier).get(earlier) == route[earlier]
+      }
+
+      prove after.has(agreement.backup)
+    }
+
+    prove routing.backups_of(changed.centers, agreement.center)[..list.size] == list
+    prove routing.with_list(
+      changed.centers,
+      area,
+      before,
+      routing.backups_of(changed.centers, agreement.center),
+    ) == after
+  }
+}
+
+proof fn adds_the_same_backups(
+  scenario: Scenario,
+  changed: Scenario,
+  agreement: Agreement,
+  area: Size,
+  route: [Size],
+  list: [Size],
+) {
+  require agreement.is_all_that_differs(scenario, changed)
+  claim routing.with_list(changed.centers, area, route, list)
+    == routing.with_list(scenario.centers, area, route, list)
+}
