@@ -44,6 +44,14 @@ pub spec fn own_calls_at(landings: [Landing], center: Int) -> Int {
   })
 }
 
+pub spec fn calls_in_round(landings: [Landing], area: Int, round: Int) -> Int {
+  landings.sum(landing => if landing.area == area and landing.round == round {
+    landing.calls
+  } else {
+    0
+  })
+}
+
 pub spec fn Outcome.counts_every_call(self, centers: [Center]) -> Bool {
   @unanswered.size == centers.size and every area in 0..centers.size {
     @unanswered[area] >= 0
@@ -81,6 +89,16 @@ pub spec fn Outcome.wastes_no_desk(self, routes: [List<Size>], count: Int) -> Bo
   }
 }
 
+// Each area got its share in each of the first `count` rounds, and has had nothing since.
+spec fn Outcome.is_fair(self, centers: [Center], routes: [List<Size>], count: Int) -> Bool {
+  every area in 0..centers.size {
+    every round in 0..centers.size {
+      calls_in_round(@landings, area, round)
+        == if round < count { rounds.answered_in(centers, routes, area, round) } else { 0 }
+    }
+  }
+}
+
 pub spec fn Outcome.standing(self) -> Standing { Standing { waiting: @unanswered, spare: @spare } }
 
 // ## The rounds
@@ -94,6 +112,12 @@ pub fn play(centers: [Center], routes: [List<Size>]) -> Outcome {
   claim result.follows(routes)
   claim result.wastes_no_desk(routes, Int.max_value())
   claim result.standing() == rounds.at_end(centers, routes)
+  claim every area, route in routes {
+    every round in 0..route.size {
+      calls_in_round(result.landings, area, round)
+        == rounds.answered_in(centers, routes, area, round)
+    }
+  }
 
   var outcome = serve_own_callers(centers)
   longest = routes.map(route => route.size).max() else 1
@@ -101,6 +125,7 @@ pub fn play(centers: [Center], routes: [List<Size>]) -> Outcome {
     // The rules hold between rounds too, if the calls that still wait are counted as unanswered.
     invariant outcome.keeps_the_rules(centers, routes) and outcome.wastes_no_desk(routes, round)
     invariant outcome.standing() == rounds.after(centers, routes, round - 1)
+    invariant outcome.is_fair(centers, routes, round)
 
     outcome.play_round(centers, routes, round)
   }
@@ -151,6 +176,7 @@ fn Outcome.play_round(edit self, centers: [Center], routes: [List<Size>], round:
   proved require @standing() == rounds.after(centers, routes, round - 1)
   claim @keeps_the_rules(centers, routes) and @wastes_no_desk(routes, round + 1)
   claim @standing() == rounds.after(centers, routes, round)
+  claim if (old self).is_fair(centers, routes, round) { @is_fair(centers, routes, round + 1) }
 
   spec waiting = @unanswered
   spec before = @standing()
@@ -160,6 +186,14 @@ fn Outcome.play_round(edit self, centers: [Center], routes: [List<Size>], round:
   for area, route in routes {
     invariant @keeps_the_rules(centers, routes) and @wastes_no_desk(routes, round)
     invariant ahead.size == centers.size
+    invariant every at in 0..centers.size {
+      every other in 0..centers.size {
+        calls_in_round(@landings, at, other)
+          == calls_in_round(old @landings, at, other)
+            + if other == round and at < area { before.answered_from(at, round, routes) } else { 0 }
+      }
+    }
+
     invariant every later in area..routes.size { @unanswered[later] == waiting[later] }
     invariant every done in 0..area {
       @unanswered[done] == waiting[done] - before.answered_from(done, round, routes)

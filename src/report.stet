@@ -1,7 +1,10 @@
 // What a planner is told about a storm. Throughout, `codes` has each center's code.
+part report_rules, proofs/report
+
 import json { Json }
 import ./agreements
 import ./overflow { Outcome }
+import ./rounds
 import ./routing
 import ./scenario { Center, Scenario }
 
@@ -56,11 +59,18 @@ pub data Advice { center: Text, backup: Text, calls_saved: Int, areas: List<Area
 pub data AreaChange { area: Text, unanswered_before: Int, unanswered_after: Int }
 
 pub fn of(scenario: Scenario, codes: [Text]) -> Report {
+  require codes.size >= scenario.centers.size and are_distinct(codes)
   claim result.offered == scenario.centers.sum(center => center.offered)
   claim result.answered + result.unanswered == result.offered
   claim result.areas.size == scenario.centers.size and result.centers.size == scenario.centers.size
   claim every at, area in result.areas { area.adds_up(scenario.centers[at]) }
   claim every at, load in result.centers { load.is_allowed(scenario.centers[at]) }
+  claim every at, area in result.areas { area.follows_the_plans(scenario, codes, at) }
+  claim every at, area in result.areas { area.is_routed_safely(scenario, codes, at) }
+  claim every area in result.areas { area.hops_add_up() }
+  claim every at, load in result.centers { load.describes(scenario.centers[at], codes[at]) }
+  claim every load in result.centers { load.matches_the_hops(result.areas) }
+  claim every area in result.areas { area.wastes_no_desk(result.centers) }
 
   centers = scenario.centers
   routes = routing.routes(scenario)
@@ -70,6 +80,11 @@ pub fn of(scenario: Scenario, codes: [Text]) -> Report {
   for at, center in centers {
     invariant report.offered == centers[..at].sum(done => done.offered)
     invariant report.areas.size == at and report.centers.size == at
+    invariant report.answered + report.unanswered == report.offered
+    invariant every done, area in report.areas { area.tells(scenario, codes, outcome, done) }
+    invariant every done, load in report.centers {
+      load.tells(centers[done], codes[done], outcome, done)
+    }
 
     area = describe_area(scenario, codes, outcome, at, routes[at])
     report.offered += area.offered
@@ -79,22 +94,16 @@ pub fn of(scenario: Scenario, codes: [Text]) -> Report {
     report.centers.push(describe_load(center, codes[at], outcome, at))
   }
 
+  proof loads_match_the_hops(scenario, codes, outcome, report.areas, report.centers)
   report.shared_backups = shared_backups(report.areas, report.centers)
   report.best_agreement = advise(scenario, codes, outcome)
   report
 }
 
-spec fn Area.adds_up(self, home: Center) -> Bool {
-  @offered == home.offered
-    and @answered >= 0
-    and @unanswered >= 0
-    and @answered + @unanswered == @offered
-}
-
-spec fn Load.is_allowed(self, center: Center) -> Bool {
-  if center.is_closed { return @own_calls == 0 and @overflow_calls == 0 }
-  @own_calls == min(center.offered, center.capacity)
-    and @own_calls + @overflow_calls <= center.capacity
+fn are_distinct(codes: [Text]) -> Bool {
+  every i in 0..codes.size {
+    every j in 0..i { codes[j] != codes[i] }
+  }
 }
 
 fn describe_area(
@@ -104,7 +113,18 @@ fn describe_area(
   area: Size,
   route: [Size],
 ) -> Area {
+  proved require is_played(scenario, codes, outcome) and area < scenario.centers.size
+  proved require route == routing.planned_route(scenario, area)
+  claim result.tells(scenario, codes, outcome, area)
+
   unanswered = outcome.unanswered[area]
+  hops = hops_of(scenario.centers, codes, outcome, area, route)
+  prove every center in 0..scenario.centers.size {
+    answered_by(hops, codes[center]) == calls_between(outcome.landings, area, center)
+  } by {
+    hops_count_the_landings(hops, scenario, codes, outcome, area, center)
+  }
+
   Area {
     area: codes[area],
     offered: scenario.centers[area].offered,
@@ -115,7 +135,7 @@ fn describe_area(
     } else {
       none
     },
-    hops: hops_of(scenario.centers, codes, outcome, area, route),
+    hops,
   }
 }
 
@@ -131,11 +151,33 @@ fn hops_of(
   area: Size,
   route: [Size],
 ) -> List<Hop> {
+  proved require outcome.counts_every_call(centers) and area < centers.size
+  proved require every landing in outcome.landings {
+    landing.calls > 0 and if landing.area == area { landing.round < route.size }
+  }
+
+  claim are_hops_of(result, centers, codes, outcome, area, route)
+  claim are_chained(result, centers[area].offered)
+  claim result.sum(hop => hop.answered) == overflow.calls_from(outcome.landings, area)
+  claim every landing in outcome.landings {
+    if landing.area == area { landing.round < result.size }
+  }
+
+  claim result.size == route.size or outcome.unanswered[area] == 0
+
   landings = outcome.landings.filter(landing => landing.area == area)
   var hops = List<Hop>(), arrived: Int = centers[area].offered
   for round, center in route {
+    invariant hops.size == round and are_hops_of(hops, centers, codes, outcome, area, route)
+    invariant are_chained(hops, centers[area].offered)
+    invariant arrived == centers[area].offered - hops.sum(hop => hop.answered)
+    invariant arrived == outcome.unanswered[area] + calls_since(outcome.landings, area, round)
+
     if arrived == 0 { break }
-    answered = landings.first_where(landing => landing.round == round)?.calls else 0
+    answered = landings.sum(landing => if landing.round == round { landing.calls } else { 0 })
+    prove answered == overflow.calls_in_round(outcome.landings, area, round)
+    prove calls_since(outcome.landings, area, round)
+      == answered + calls_since(outcome.landings, area, round + 1)
     ring_seconds = routing.ring_seconds(centers, route, round)
     hops.push(Hop { round, center: codes[center], ring_seconds, arrived, answered })
     arrived -= answered
@@ -145,6 +187,8 @@ fn hops_of(
 }
 
 fn describe_load(center: Center, code: Str, outcome: Outcome, at: Size) -> Load {
+  claim result.tells(center, code, outcome, at)
+
   own_calls = outcome.answered(landing => landing.center == at and landing.area == at)
   Load {
     center: code,

@@ -28,6 +28,13 @@ pub spec fn after(centers: [Center], routes: [List<Size>], round: Int) -> Standi
   }
 }
 
+// How many of an area's calls are answered in this round.
+pub spec fn answered_in(centers: [Center], routes: [List<Size>], area: Int, round: Int) -> Int {
+  if area < 0 or area >= centers.size { return 0 }
+  if round <= 0 { return min(centers[area].offered, centers[area].room()) }
+  after(centers, routes, round - 1).answered_from(area, round, routes)
+}
+
 // No route is longer than the list of centers, so by this round every call has ended.
 pub spec fn at_end(centers: [Center], routes: [List<Size>]) -> Standing {
   after(centers, routes, centers.size)
