@@ -71,6 +71,9 @@ pub fn of(scenario: Scenario, codes: [Text]) -> Report {
   claim every at, load in result.centers { load.describes(scenario.centers[at], codes[at]) }
   claim every load in result.centers { load.matches_the_hops(result.areas) }
   claim every area in result.areas { area.wastes_no_desk(result.centers) }
+  claim every at, area in result.areas { area.gives_the_reason(scenario, at) }
+  claim result.unanswered == agreements.unanswered_in(scenario)
+  claim is_best_advice(result.best_agreement, scenario, codes)
 
   centers = scenario.centers
   routes = routing.routes(scenario)
@@ -81,6 +84,7 @@ pub fn of(scenario: Scenario, codes: [Text]) -> Report {
     invariant report.offered == centers[..at].sum(done => done.offered)
     invariant report.areas.size == at and report.centers.size == at
     invariant report.answered + report.unanswered == report.offered
+    invariant report.unanswered == outcome.unanswered[..at].sum()
     invariant every done, area in report.areas { area.tells(scenario, codes, outcome, done) }
     invariant every done, load in report.centers {
       load.tells(centers[done], codes[done], outcome, done)
@@ -231,6 +235,9 @@ fn shared_backups(areas: [Area], loads: [Load]) -> List<SharedBackup> {
 
 // The figures come from a replay of the whole storm, and not from the search's shortcuts.
 fn advise(scenario: Scenario, codes: [Text], before: Outcome) -> Advice? {
+  proved require before.unanswered == agreements.unanswered_by_area(scenario)
+  claim is_best_advice(result, scenario, codes)
+
   agreement = try agreements.best(scenario)
   changed = agreement.added_to(scenario)
   after = overflow.play(changed.centers, routing.routes(changed))
@@ -240,10 +247,25 @@ fn advise(scenario: Scenario, codes: [Text], before: Outcome) -> Advice? {
     unanswered_after: after.unanswered[area],
   })
 
-  Advice {
+  advice = Advice {
     center: codes[agreement.center],
     backup: codes[agreement.backup],
     calls_saved: before.unanswered.sum() - after.unanswered.sum(),
     areas: areas.filter(area => area.unanswered_after != area.unanswered_before),
   }
+
+  prove every other: Scenario {
+    if agreement.is_all_that_differs(scenario, other) { other == changed }
+  }
+
+  prove after.unanswered == agreements.unanswered_by_area(changed)
+  prove every at, area in areas { area.is_of(at, before.unanswered, after.unanswered, codes) }
+  prove every area in areas {
+    area.unanswered_after == area.unanswered_before or advice.areas.has(area)
+  }
+
+  prove every change in advice.areas { areas.has(change) }
+  prove lists_the_changes(advice.areas, before.unanswered, after.unanswered, codes)
+  prove advice.is_about(agreement, scenario, codes)
+  advice
 }

@@ -60,6 +60,16 @@ spec fn Area.wastes_no_desk(self, loads: [Load]) -> Bool {
   }
 }
 
+spec fn Area.gives_the_reason(self, scenario: Scenario, at: Size) -> Bool {
+  route = routing.planned_route(scenario, at)
+  reason = @unanswered_because else return @unanswered == 0
+  @unanswered > 0 and match reason {
+    :no_backup_left => routing.leaves_out_no_backup(scenario.centers, at, route)
+    :rang_too_long => not routing.waits_through(scenario, route)
+      and route.size < routing.planned_full_route(scenario.centers, at).size
+  }
+}
+
 // ## Centers
 
 spec fn Load.is_allowed(self, center: Center) -> Bool {
@@ -82,4 +92,62 @@ spec fn Load.matches_the_hops(self, areas: [Area]) -> Bool {
 
 spec fn answered_by(hops: [Hop], center: Str) -> Int {
   hops.sum(hop => if hop.center == center { hop.answered } else { 0 })
+}
+
+// ## Advice
+
+// There's advice if any agreement would save a call.
+spec fn is_best_advice(advice: Advice?, scenario: Scenario, codes: [Text]) -> Bool {
+  given =
+    advice else return agreements.none_leaves_fewer(scenario, agreements.unanswered_in(scenario))
+  any agreement: agreements.Agreement { given.is_about(agreement, scenario, codes) }
+}
+
+// The advice names this agreement, says just what it would change, and no other would save more.
+spec fn Advice.is_about(
+  self,
+  agreement: agreements.Agreement,
+  scenario: Scenario,
+  codes: [Text],
+) -> Bool {
+  left = agreements.unanswered_in(scenario) - @calls_saved
+  agreement.center < scenario.centers.size
+    and codes.get(agreement.center) == @center
+    and agreement.backup < scenario.centers.size
+    and codes.get(agreement.backup) == @backup
+    and @calls_saved > 0
+    and agreements.none_leaves_fewer(scenario, left)
+    and every changed: Scenario {
+      if agreement.is_all_that_differs(scenario, changed) {
+        agreements.unanswered_in(changed) == left
+          and lists_the_changes(
+            @areas,
+            agreements.unanswered_by_area(scenario),
+            agreements.unanswered_by_area(changed),
+            codes,
+          )
+      }
+    }
+}
+
+spec fn lists_the_changes(
+  changes: [AreaChange],
+  before: [Int],
+  after: [Int],
+  codes: [Text],
+) -> Bool {
+  (every change in changes {
+    change.unanswered_before != change.unanswered_after
+      and any at in 0..before.size { change.is_of(at, before, after, codes) }
+  })
+    and every at in 0..before.size {
+      after.get(at) == before[at]
+        or any change in changes { change.is_of(at, before, after, codes) }
+    }
+}
+
+spec fn AreaChange.is_of(self, at: Int, before: [Int], after: [Int], codes: [Text]) -> Bool {
+  codes.get(at) == @area
+    and before.get(at) == @unanswered_before
+    and after.get(at) == @unanswered_after
 }

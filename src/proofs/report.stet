@@ -26,6 +26,7 @@ spec fn Area.tells(self, scenario: Scenario, codes: [Text], outcome: Outcome, at
     and @follows_the_plans(scenario, codes, at)
     and @is_routed_safely(scenario, codes, at)
     and @hops_add_up()
+    and @gives_the_reason(scenario, at)
     and outcome.unanswered.get(at) == @unanswered
     and every center in 0..min(scenario.centers.size, codes.size) {
       answered_by(@hops, codes[center]) == calls_between(outcome.landings, at, center)
