@@ -49,3 +49,54 @@ test "nothing is suggested unless it saves a call" {
   expect best_for([center(offered: 5), center(capacity: 5, offered: 5)]) is none
   expect best_for([center(offered: 5), center(), center(capacity: 5, not_for: [0])]) is none
 }
+
+// Replays the whole storm for every pair of centers. It's quick enough for regions and volumes that
+// are beyond the model, and it checks how ties are broken, which isn't proved.
+fn best_with_no_shortcuts(scenario: Scenario) -> Agreement? {
+  before = overflow.play(scenario.centers, routing.routes(scenario)).unanswered.sum()
+  var helpful = List<(Int, Int, Size, Size)>()
+  for center in 0..scenario.centers.size {
+    for backup in 0..scenario.centers.size {
+      var changed = copy scenario
+      changed.centers[center].backups.push(backup)
+      routes = routing.routes(changed)
+      after = overflow.play(changed.centers, routes)
+      if after.unanswered.sum() >= before { continue }
+
+      var seconds = 0
+      for landing in after.landings {
+        for tried in routes[landing.area][..landing.round] {
+          seconds += landing.calls * changed.centers[tried].ring_seconds
+        }
+      }
+
+      helpful.push((after.unanswered.sum(), seconds, center, backup))
+    }
+  }
+
+  (_, _, center, backup) = try helpful.min()
+  Agreement { center, backup }
+}
+
+test "the search agrees with a whole replay of every agreement, in larger regions" {
+  set_time_limit(120s)
+  (backups, calls) = each((2, 5), (4, 10_000_000), (20, 1000))
+  most = samples.Limits {
+    centers: 24,
+    backups,
+    capacity: calls,
+    offered: calls,
+    max_ring_seconds: 20,
+  }
+
+  var advised = 0
+  for seed in 0..40 {
+    scenario = samples.generated(u64(seed), most)
+    chosen = best(scenario)
+    expect chosen == best_with_no_shortcuts(scenario)
+    if chosen is not none and scenario.centers.size > 12 { advised += 1 }
+  }
+
+  // Enough of the large ones have an agreement to find.
+  expect advised >= 5
+}

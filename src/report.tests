@@ -83,8 +83,7 @@ test "the advice shows an area that the agreement would leave worse off" {
   }
 }
 
-fn compare_with_model(scenario: Scenario) {
-  found = of(scenario, samples.codes)
+fn compare_calls_with_model(found: Report, scenario: Scenario) {
   calls = model.follow_calls(scenario)
 
   for at, area in found.areas {
@@ -110,6 +109,32 @@ fn compare_with_model(scenario: Scenario) {
     expect load.overflow_calls == answered.count(call => call.area != at)
   }
 
+  var shared = List<SharedBackup>()
+  for at, center in scenario.centers {
+    visitors = calls.filter(call => call.area != at and call.tried.has(at))
+    areas = Set.of(visitors.map(call => call.area)).keys()
+    if areas.size < 2 { continue }
+    shared.push(SharedBackup {
+      center: samples.codes[at],
+      areas: areas.map(area => samples.codes[area]),
+      room_after_own_calls: if center.is_closed {
+        0
+      } else {
+        max(center.capacity - center.offered, 0)
+      },
+      arrived: visitors.size,
+      turned_away: visitors.count(call => call.fate is not :answered or call.tried.last() != at),
+    })
+  }
+
+  expect found.shared_backups
+    == shared.sorted_by(backup => (-backup.turned_away, backup.center[..]))
+}
+
+fn compare_with_model(scenario: Scenario) {
+  found = of(scenario, samples.codes)
+  compare_calls_with_model(found, scenario)
+
   advised = found.best_agreement.map(advice => (advice.center, advice.backup, advice.calls_saved))
   expect advised == model.best_agreement(scenario)
     .map(((center, backup, saved)) => (samples.codes[center], samples.codes[backup], saved))
@@ -118,4 +143,29 @@ fn compare_with_model(scenario: Scenario) {
 test "reports agree with a model that follows each call, and tries every agreement" {
   set_time_limit(120s)
   for seed in 0..3000 { compare_with_model(samples.generated(u64(seed))) }
+}
+
+test "calls go where the model's do in larger regions, with longer lists" (seed: u64) {
+  set_time_limit(120s)
+  most = samples.Limits {
+    centers: 16,
+    backups: 12,
+    capacity: 30,
+    offered: 30,
+    max_ring_seconds: 30,
+  }
+
+  scenario = samples.generated(seed, most)
+  compare_calls_with_model(of(scenario, samples.codes), scenario)
+}
+
+test "the largest volumes are shared to the last call" {
+  centers: List<Center> = [
+    center(offered: 10_000_000, backups: [3]),
+    center(offered: 9_999_999, backups: [3]),
+    center(offered: 1, backups: [3]),
+    center(capacity: 10_000_000, offered: 1),
+  ]
+  found = of(Scenario { centers }, samples.codes)
+  expect found.areas.map(area => area.answered) == [4_999_999, 4_999_999, 1, 1]
 }

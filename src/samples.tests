@@ -4,7 +4,7 @@ import ./scenario { Calls, Center, Scenario, Seconds }
 
 const max_centers = 6
 
-pub const codes: List<Text> = ["a", "b", "c", "d", "e", "f"]
+pub const codes: List<Text> = "abcdefghijklmnopqrstuvwxyz".char_list().map(letter => "{letter}")
 
 // A center that rings for 10 seconds, and dispatches for every area that isn't in `not_for`.
 pub fn center(
@@ -18,28 +18,42 @@ pub fn center(
   Center { capacity, offered, backups: copy backups, dispatches_for, is_closed, ring_seconds: 10 }
 }
 
-// A small region, in which loops, ties, closures and competition for desks are all common.
-pub fn generated(seed: u64) -> Scenario {
+// The most that a generated region has of each thing.
+pub data Limits {
+  centers: Int = max_centers,
+  backups: Int = 3,
+  capacity: Int = 15,
+  offered: Int = 11,
+  max_ring_seconds: Int = 8,
+}
+
+// A region in which loops, ties, closures and competition for desks are all common.
+pub fn generated(seed: u64, most: Limits = Limits {}) -> Scenario {
   var rng = random.new(seed), centers = List<Center>()
-  size = rng.below(max_centers + 1)
+  size = rng.below(most.centers + 1)
   for own in 0..size {
     var backups = List.filled_by(size, other => Size(other)).filter(other => other != own)
     rng.shuffle(edit backups)
-    backups.truncate(rng.below(4))
+    backups.truncate(rng.below(most.backups + 1))
 
     var dispatches_for = List<Bool>()
     for area in 0..size { dispatches_for.push(area == own or rng.below(4) > 0) }
 
     centers.push(Center {
-      capacity: rng.below(16),
+      capacity: rng.below(most.capacity + 1),
       ring_seconds: 1 + rng.below(4),
       backups,
       dispatches_for,
-      offered: rng.below(12),
+      offered: rng.below(most.offered + 1),
       is_closed: rng.below(5) == 0,
     })
   }
 
-  max_ring_seconds = if rng.below(2) == 0 { Seconds.of(1 + rng.below(8)) } else { none }
+  max_ring_seconds = if rng.below(2) == 0 {
+    Seconds.of(1 + rng.below(most.max_ring_seconds))
+  } else {
+    none
+  }
+
   Scenario { centers, max_ring_seconds }
 }
