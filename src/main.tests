@@ -1,10 +1,14 @@
 // These tests run the real server beside an empty database, on a simulated network and clock.
 import json
 import keys { FakeKeys }
+import random
 import tasks
 import server/db { Schema }
 import server/scenarios { Reply, TestClient, anonymous, as_user, kill, start }
 import server/test_db
+import ./report { Report }
+import ./samples
+import ./scenario { Center, Scenario }
 
 with scenarios
 
@@ -307,5 +311,81 @@ test "a report needs a storm, but no centers" {
     expect admin().get("/storms/calm/report").status() == 404
     expect admin().put("/storms/calm", `{"name":"Calm","calls":{}}`).status() == 204
     expect admin().get("/storms/calm/report").int_at("offered") == 0
+  })
+}
+
+// In order of their bytes. A locale that skips hyphens, or reads numbers, would differ.
+const awkward_codes: List<Text> = ["-z", "10", "9", "a", "a-c", "a0", "ab", "b"]
+
+fn plan_json(center: Center, codes: [Text], edit rng: random.Rng) -> Text {
+  var areas = List<Text>()
+  for area, code in codes {
+    if center.dispatches_for[area] { areas.push(code) }
+  }
+
+  rng.shuffle(edit areas)
+  json.object()
+    .put("capacity", center.capacity)
+    .put("ring_seconds", center.ring_seconds)
+    .put("backups", center.backups.map(backup => codes[backup]))
+    .put("dispatches_for", areas)
+    .finish()
+}
+
+// It names the centers in the given order, and leaves out the areas that make no calls.
+fn storm_json(scenario: Scenario, codes: [Text], order: [Int]) -> Text {
+  callers = order.filter(at => scenario.centers[at].offered > 0)
+  json.object()
+    .put("name", "Generated")
+    .put("calls", Map.of(callers, at => (codes[at], scenario.centers[at].offered)))
+    .put("closed", order.filter(at => scenario.centers[at].is_closed).map(at => codes[at]))
+    .put("max_ring_seconds", scenario.max_ring_seconds)
+    .finish()
+}
+
+// What a center that hasn't submitted a plan counts as.
+fn without_plan(center: Center, own: Int, size: Int) -> Center {
+  dispatches_for = List.filled_by(size, area => area == own)
+  Center { ..center, capacity: 0, ring_seconds: 15, backups: [], dispatches_for }
+}
+
+test "a region that's entered through the routes gets the report that it would in memory" (
+  seed: u64,
+) {
+  set_time_limit(120s)
+  with_server(() => {
+    var rng = random.new(seed)
+    var scenario =
+      samples.generated(rng.next(), samples.Limits { centers: awkward_codes.size, backups: 5 })
+    size = scenario.centers.size
+    codes = awkward_codes[..size]
+    var order = List.filled_by(size, at => at)
+    rng.shuffle(edit order)
+    add_centers(order.map(at => codes[at][..]))
+
+    // Nothing may be left of an earlier plan or storm, or leak in from another storm.
+    other = Scenario { centers: scenario.centers.reversed(), max_ring_seconds: 1 }
+    for path in ["/storms/gale", "/storms/other"] {
+      expect admin().put(path, storm_json(other, codes, order)).status() == 204
+    }
+
+    expect admin().put("/storms/gale", storm_json(scenario, codes, order)).status() == 204
+    var unplanned = List<Text>()
+    for at in order {
+      if rng.below(6) == 0 {
+        scenario.centers[at] = without_plan(scenario.centers[at], at, size)
+        unplanned.push(codes[at])
+        continue
+      }
+
+      others = codes.filter(code => code != codes[at])
+      expect submit(admin(), codes[at], 99, others, codes).status() == 204
+      plan = plan_json(scenario.centers[at], codes, edit rng)
+      expect admin().put("/centers/{codes[at]}/plan", plan).status() == 204
+    }
+
+    reply = admin().get("/storms/gale/report")
+    expect json.decode<Report>(reply.body) == report.of(scenario, codes)
+    expect reply.json_at("centers_without_plans") == json.encode(unplanned.sorted())
   })
 }
