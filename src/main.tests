@@ -2,7 +2,9 @@
 import json
 import keys { FakeKeys }
 import random
+import sql { Sql }
 import tasks
+import server/access_test { Customer }
 import server/db { Schema }
 import server/scenarios { Reply, TestClient, anonymous, as_user, kill, start }
 import server/test_db
@@ -32,10 +34,18 @@ fn add_centers(codes: [Str]) {
   }
 }
 
+fn add_account(name: Str, body: Str) -> TestClient {
+  id = admin().post("/accounts", body).int_at("id")
+  with_token(name, admin().post("/accounts/{id}/token", "").text_at("token"))
+}
+
 fn add_manager(center: Str) -> TestClient {
   body = json.object().put("name", center).put("role", "manager").put("center", center).finish()
-  id = admin().post("/accounts", body).int_at("id")
-  with_token(center, admin().post("/accounts/{id}/token", "").text_at("token"))
+  add_account(center, body)
+}
+
+fn add_planner(name: Str) -> TestClient {
+  add_account(name, json.object().put("name", name).put("role", "planner").finish())
 }
 
 fn submit(
@@ -155,6 +165,45 @@ test "a manager can do none of a planner's jobs" {
   })
 }
 
+// Two centers that back each other up, each with a manager, and a third that could be deleted.
+fn set_up_centers(name: Str) -> Customer {
+  (east, west) = ("{name}-east", "{name}-west")
+  add_centers([east, west, "{name}-unused"])
+  var managers = List<TestClient>(), never_changes = List<(List<TestClient>, Sql)>()
+  for (own, other) in [(east, west), (west, east)] {
+    manager = add_manager(own)
+    expect submit(manager, own, 5, [other], [other]).status() == 204
+    managers.push(manager)
+    never_changes.append([
+      ([manager], "select * from center where code <> {own} order by code"),
+      ([manager], "select * from backup where center <> {own} order by center, position"),
+      ([manager], "select * from coverage where center <> {own} order by center, area"),
+      ([manager], "select account::text from account order by id"),
+    ])
+  }
+
+  storm = json.object().put("name", name).object("calls", json.object().put(east, 20)).finish()
+  expect admin().put("/storms/{name}-storm", storm).status() == 204
+
+  Customer {
+    people: managers,
+    staff: [admin(), add_planner("{name}-planner")],
+    staff_only: [
+      "GET /* except /centers /centers/:code /healthz",
+      "POST PUT PATCH DELETE /* except /centers/:code/plan",
+    ],
+    never_changes,
+  }
+}
+
+// It finds the routes by itself, so it covers those that are added later.
+test "no route lets a manager change another center's plan, or do a planner's job" {
+  set_time_limit(5m)
+
+  // Anyone may read any plan, and name any center in their own, so the set-up's queries decide.
+  access_test.run(with_server, set_up_centers, [:shared("/*")], read_rows: test_db.rows)
+}
+
 // ## Plans
 
 test "a plan keeps its backups in order, and replaces the last one" {
@@ -186,6 +235,9 @@ test "only a center's own managers and the planners change its plan" {
     expect submit(anonymous(), "hill", 900).status() == 401
     expect submit(admin(), "lake", 900).status() == 404
     expect bay.get("/centers/hill").int_at("capacity") == 7
+
+    expect submit(add_planner("pat"), "hill", 8).status() == 204
+    expect bay.get("/centers/hill").int_at("capacity") == 8
   })
 }
 
