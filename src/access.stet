@@ -47,15 +47,24 @@ pub PlanEditor is verbs.Caller<Text> {
   checks = ["manages the center"]
 
   fn admit(take by: MaybeStaff<Text>, given: InCenter, edit tx: Tx) -> PlanEditor {
-    center = error.found(tx.one<Code>("select code from {centers()} where code = {given.code}"))
-    own_account = Accounts.readable(by.caller.owner())
-    if by.staff is none
-        and tx.one<Int>("select id from {own_account} where center = {center}") is none {
+    claim if succeeds { result.center == given.code }
+    claim if succeeds and (old by).staff is none {
+      any managed_center(_, who) returned found {
+        who.id == (old by).caller.id and found == given.code
+      }
+    }
+
+    _ = error.found(tx.one<Code>("select code from {centers()} where code = {given.code}"))
+    if by.staff is none and managed_center(edit tx, by.caller) != given.code {
       fail error.forbidden("you don't manage that center")
     }
 
-    PlanEditor { center }
+    PlanEditor { center: given.code }
   }
+}
+
+fn managed_center(edit tx: Tx, caller: http.SignedIn<Text>) -> Code? {
+  tx.one<Code>("select center from {Accounts.readable(caller.owner())} where center is not null")
 }
 
 // ## Tables

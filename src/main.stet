@@ -17,6 +17,19 @@ import ./plans
 import ./runs
 import ./storms
 
+// Only these write to the database. A plan's tables are only open to one that takes a PlanEditor or
+// a Planner, so before you add to the list, see that the new route takes the right one.
+claim never uses Db.write except [
+  accounts.add_account,
+  accounts.delete_account,
+  accounts.replace_token,
+  centers.put_center,
+  centers.delete_center,
+  plans.submit_plan,
+  storms.put_storm,
+  storms.delete_storm,
+]
+
 fn add_routes(edit router: http.Router<Text>) {
   accounts.add_routes(edit router)
   centers.add_routes(edit router)
