@@ -347,6 +347,25 @@ test "a report exposes a shared backup, and its advice works when it's taken" {
   })
 }
 
+test "each part of a report has its figures under the right names" {
+  with_server(() => {
+    pose_gale()
+    reply = admin().get("/storms/gale/report")
+    expect reply.text_at("storm") == "gale"
+    expect reply.json_at("best_agreement.areas.1")
+      == `{"area":"hill","unanswered_before":15,"unanswered_after":0}`
+    expect reply.json_at("shared_backups.0")
+      == `{"center":"metro","areas":["bay","hill"],"room_after_own_calls":20,`
+        + `"arrived":80,"turned_away":60}`
+    expect reply.json_at("areas.4")
+      == `{"area":"upland","offered":20,"answered":20,"unanswered":0,`
+        + `"hops":[{"round":0,"center":"upland","ring_seconds":0,"arrived":20,"answered":20}]}`
+    expect reply.json_at("centers.3")
+      == `{"center":"metro","is_closed":false,"capacity":100,"own_calls":80,"overflow_calls":20,`
+        + `"spare":0}`
+  })
+}
+
 test "a storm's ringing limit reaches its report" {
   with_server(() => {
     pose_gale()
