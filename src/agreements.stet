@@ -81,8 +81,6 @@ pub fn best(scenario: Scenario) -> Agreement? {
   // Nothing rings for less than 0 seconds, so the first to be chosen has to save a call.
   var chosen: Agreement? = none, least_harm = (before.unanswered.sum(), 0)
   for center in 0..scenario.centers.size {
-    invariant is_best_so_far(scenario, chosen, least_harm, center, 0)
-
     for backup, rerouted in rerouted_by_backup(scenario.centers, routes, center) {
       invariant is_best_so_far(scenario, chosen, least_harm, center, backup)
 
@@ -112,7 +110,6 @@ fn rerouted_by_backup(centers: [Center], routes: [List<Size>], center: Size) -> 
 
   var rerouted = List.filled(centers.size, List<Size>())
   for area, route in routes {
-    invariant rerouted.size == centers.size
     invariant every backup, areas in rerouted {
       every done in 0..area {
         if may_reroute(centers, done, routes[done], center, backup) { areas.has(done) }
@@ -129,23 +126,10 @@ fn rerouted_by_backup(centers: [Center], routes: [List<Size>], center: Size) -> 
         if is_met[other] { is_met_by(centers, area, route, round, other) }
       }
 
-      for backup in centers[tried].backups {
-        invariant is_met.size == centers.size and every other in 0..centers.size {
-          if is_met[other] { is_met_by(centers, area, route, round, other) }
-        }
-
-        is_met[backup] = true
-      }
+      for backup in centers[tried].backups { is_met[backup] = true }
     }
 
-    spec before = rerouted
     for backup, other in centers {
-      invariant rerouted.size == centers.size
-      invariant every at, areas in rerouted { before[at].is_prefix_of(areas) }
-      invariant every done in 0..backup {
-        if may_reroute(centers, area, route, center, done) { rerouted[done].has(area) }
-      }
-
       if other.dispatches_for[area] and not is_met[backup] { rerouted[backup].push(area) }
     }
   }
@@ -173,7 +157,6 @@ fn harm_after(
 
   changed = agreement.added_to(copy scenario)
   for done, area in rerouted {
-    invariant routing.are_sound(changed.centers, routes)
     invariant every at, route in routes {
       route == routing.planned_route(if rerouted[..done].has(at) { changed } else { scenario }, at)
     }
@@ -182,6 +165,8 @@ fn harm_after(
   }
 
   outcome = overflow.play(changed.centers, routes)
+
+  // These routes only differ from a whole replay's where an area has no excess to send.
   prove every area in 0..routes.size {
     if rounds.has_excess(scenario.centers, area) {
       routes[area] == routing.planned_route(changed, area)

@@ -124,6 +124,8 @@ pub fn play(centers: [Center], routes: [List<Size>]) -> Outcome {
   for round in 1..longest {
     // The rules hold between rounds too, if the calls that still wait are counted as unanswered.
     invariant outcome.keeps_the_rules(centers, routes) and outcome.wastes_no_desk(routes, round)
+
+    // The code keeps in step with the arithmetic in rounds.stet.
     invariant outcome.standing() == rounds.after(centers, routes, round - 1)
     invariant outcome.is_fair(centers, routes, round)
 

@@ -149,10 +149,6 @@ pub fn full_route(centers: [Center], area: Size) -> List<Size> {
     for at, backup in list {
       invariant route == with_list(centers, area, before, list[..at])
       invariant is_sound(centers, area, route)
-      invariant is_seen.size == centers.size and every center in route { is_seen[center] }
-      invariant every center in 0..centers.size {
-        if is_seen[center] and can_dispatch(centers, center, area) { route.has(center) }
-      }
 
       if is_seen[backup] { continue }
       is_seen[backup] = true

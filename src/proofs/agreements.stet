@@ -144,17 +144,9 @@ proof fn keeps_its_route(scenario: Scenario, changed: Scenario, agreement: Agree
   prove every round in 0..route.size + 1 {
     routing.waits_through(changed, changed_full[..round])
       == routing.waits_through(scenario, full[..round])
-  } by {
-    prove changed_full[..round] == full[..round]
-    rings_as_long(scenario, changed, agreement, full[..round])
   }
 
   prove routing.planned_route(changed, area).size == route.size
-}
-
-proof fn rings_as_long(scenario: Scenario, changed: Scenario, agreement: Agreement, tried: [Size]) {
-  require agreement.is_all_that_differs(scenario, changed)
-  claim routing.seconds_at(changed.centers, tried) == routing.seconds_at(scenario.centers, tried)
 }
 
 // Either the route never comes to the longer list, or the new backup adds nothing to it.

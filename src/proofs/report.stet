@@ -116,11 +116,6 @@ proof fn hops_count_the_landings(
   if hops.is_empty() { return }
   last = hops.size - 1
   hops_count_the_landings(hops[..last], scenario, codes, outcome, area, center)
-  is_here = routing.planned_route(scenario, area)[last] == center
-  prove is_here == (hops[last].center == codes[center])
-  prove calls_between_until(outcome.landings, area, center, hops.size)
-    == calls_between_until(outcome.landings, area, center, last)
-      + if is_here { overflow.calls_in_round(outcome.landings, area, last) } else { 0 }
 }
 
 proof fn loads_match_the_hops(

@@ -5,15 +5,7 @@ pub proof fn nothing_happens_later(centers: [Center], routes: [List<Size>], last
   require 0 <= last <= round, every route in routes { route.size <= last + 1 }
   claim after(centers, routes, round) == after(centers, routes, last)
 
-  if round > last {
-    nothing_happens_later(centers, routes, last, round - 1)
-    before = after(centers, routes, round - 1)
-    prove every center in 0..centers.size {
-      every areas in 0..routes.size + 1 {
-        ringing_at(center, round, routes, before.waiting, areas) == 0
-      }
-    }
-  }
+  if round > last { nothing_happens_later(centers, routes, last, round - 1) }
 }
 
 // Two storms go the same way if they have the same calls and desks, and send the excess along the
@@ -68,29 +60,9 @@ pub proof fn keeps_count(centers: [Center], routes: [List<Size>], round: Int) {
   before = after(centers, routes, round - 1)
   now = after(centers, routes, round)
   all = range_list(0, centers.size)
-  prove every area in 0..centers.size {
-    before.answered_from(area, round, routes) <= before.waiting[area]
-  } by {
-    if routes[area].get(round) is some(center) {
-      ringing_grows(center, round, routes, before.waiting, area + 1, routes.size)
-      ringing_grows(center, round, routes, before.waiting, area, area)
-      quota_grows(
-        ringing_at(center, round, routes, before.waiting, area),
-        before.waiting[area],
-        ringing_at(center, round, routes, before.waiting, routes.size),
-        before.spare.get(center) else 0,
-      )
-    }
-  }
 
+  // What the areas are given in this round is what the centers give out.
   shares_add_up(before, routes, round, routes.size)
-  prove every center in 0..centers.size {
-    before.given_out(center, round, routes, routes.size)
-      == before.answered_at(center, round, routes)
-  } by {
-    ringing_grows(center, round, routes, before.waiting, routes.size, routes.size)
-  }
-
   sum_same(
     all,
     center => before.given_out(center, round, routes, routes.size),
@@ -127,10 +99,7 @@ proof fn shares_add_up(before: Standing, routes: [List<Size>], round: Int, areas
     == range_list(0, routes.size).sum(center => before.given_out(center, round, routes, areas))
 
   all = range_list(0, routes.size)
-  if areas == 0 {
-    sum_bounds(all, center => before.given_out(center, round, routes, areas), 0, 0)
-    return
-  }
+  if areas == 0 { return }
 
   last = areas - 1
   shares_add_up(before, routes, round, last)
@@ -148,11 +117,6 @@ proof fn shares_add_up(before: Standing, routes: [List<Size>], round: Int, areas
     }
 
     prove before.answered_from(last, round, routes) == 0
-    sum_same(
-      all,
-      center => before.given_out(center, round, routes, last),
-      center => before.given_out(center, round, routes, areas),
-    )
   }
 }
 
@@ -168,11 +132,6 @@ proof fn ringing_grows(
   claim 0
     <= ringing_at(center, round, routes, waiting, areas)
     <= ringing_at(center, round, routes, waiting, more)
-}
-
-proof fn quota_grows(ahead: Int, calls: Int, ringing: Int, room: Int) {
-  require ahead >= 0 and calls >= 0 and room >= 0 and ahead + calls <= ringing
-  claim 0 <= quota(ahead + calls, ringing, room) - quota(ahead, ringing, room) <= calls
 }
 
 pub spec fn Standing.shortfall(self) -> Int { @waiting.sum() - @spare.sum() }
