@@ -11,7 +11,7 @@
 2. A center serves its own callers first.
 3. A center never answers more than its capacity, and a closed one answers nothing.
 4. No call returns to a center that it has tried, or goes to one that can't dispatch for its area.
-5. Nobody goes unanswered while a center that they rang has room.
+5. Nobody goes unanswered while a center that they rang has room, or before they've rung every backup that they can reach within the storm's ringing limit. Nobody rings past that limit.
 6. The suggested agreement saves as many calls as the report says, and no other would save more.
 7. Nobody changes a center's plan except its own managers and the planners.
 

@@ -60,14 +60,28 @@ A code has up to 40 lowercase letters, digits or hyphens. A region has up to 200
 
 ## What's proved, and what's tested
 
-Proved of the calculation, for any plans and storm on which it finishes:
-- Answered and unanswered calls add up exactly to the calls offered, for each area and for the region.
-- An open center answers as many of its own callers as its capacity allows, and never exceeds that capacity. A closed one answers nothing.
-- Calls are only answered along their area's route. A route never returns to a center, and only goes on to a named backup that can dispatch for the area.
-- If an area has unanswered calls, every center on its route is full.
+### Proved of every report
+These hold for any plans and storm on which the calculation finishes, and they're about the figures in the report itself (src/report_rules.stet).
+- **Counts.** Answered and unanswered calls add up exactly to the calls offered, for each area and for the region. The calls that arrive at a hop are those that the earlier hops left, and the hops add up to each area's total and to each center's.
+- **Desks.** An open center answers as many of its own callers as its capacity allows, and never exceeds that capacity. A closed one answers nothing. Areas that ring together share a center's last desks in proportion, to within a call.
+- **Hops.** An area's calls never return to a center, and only go on to a named backup that can dispatch for the area. They try the backups in the order given above. Each hop adds the last center's ringing time, and none is past the storm's limit.
+- **Unanswered calls.** They have rung every backup that they could reach within the limit, each of those is full, and the report gives the true reason.
+- **The agreement.** It saves exactly the calls that the report says, and the areas listed are those that it changes. No other backup, added to the end of any center's list, would save more. If none is suggested, none would save a call.
+- **Plans and storms.** Once they're read from the database, each center gets its own capacity, ringing time, backups, areas, calls and closure.
 
-Only tested:
-- That the suggested agreement is the best one and saves what the report says, that a route has every backup in the right order, that desks are shared in proportion, and the hops, ringing times and reasons in a report. These are compared on 3,000 small regions with a model that follows one call at a time and tries every agreement.
-- The list of shared backups, who may do what, storing plans and storms, and getting them to the calculation and its report out as JSON. A script runs the largest region through the built program.
+The order of the backups is defined in src/routing.stet, and the sharing of desks in src/rounds.stet. The code is proved to match those definitions, and "would save more" is measured by them. That they say what this page does is tested, against a separate model that follows one call at a time.
 
-Inputs are checked as they arrive. Indexes and overflow are checked at run time where they aren't proved safe.
+### Who may change a plan
+It's proved that someone who isn't a planner is only admitted to edit a plan if looking up their account gave the center in the path. The compiler checks that only the handlers listed in src/main.stet write to the database, and that a statement takes its tables from src/access.stet.
+
+A proof can't see what SQL does, so signing in, that lookup and the rows that a statement changes are only tested. One test finds every route, including any that's added later, and tries it as a manager. It fails if a planner's route lets them in, or if another center's plan or any account changes. It watches the tables that hold those today, so a new table needs a query there.
+
+### Only tested
+- Which agreement is suggested when several save as many calls. It's compared with the model on 3,000 regions of up to 6 centers, and with a replay of every agreement on 120 regions of up to 24.
+- The list of shared backups, which is compared with the model on regions of up to 16 centers.
+- Storing plans and storms, reading them back, `centers_without_plans` and the JSON. Generated regions of up to 8 centers are entered through the routes, and have to get the report that they would in memory.
+- That valid requests are accepted and bad ones refused, and that requests made at once don't mix.
+- That the calculation finishes, and how soon. A script runs the largest region through the built program.
+
+### Checked at run time
+Inputs are checked as they arrive. Each report checks that no two centers have the same code, and that each backup is a center. Indexes and overflow are checked where they aren't proved safe.
