@@ -347,6 +347,25 @@ test "a report exposes a shared backup, and its advice works when it's taken" {
   })
 }
 
+test "a center whose list is full isn't advised to add to it" {
+  with_server(() => {
+    listed = List.filled_by(20, rank => "relay-{rank.zero_pad(2)}")
+    add_centers(["bay", "upland"])
+    add_centers(listed.map(code => code[..]))
+    for code in listed { expect submit(admin(), code, 0, [], ["bay"]).status() == 204 }
+    expect submit(admin(), "bay", 0, listed).status() == 204
+    expect submit(admin(), "upland", 50, [], ["bay"]).status() == 204
+    expect admin().put("/storms/gale", `{"name":"Gale","calls":{"bay":50}}`).status() == 204
+
+    // Bay can't name Upland, but one of its backups can.
+    expect submit(admin(), "bay", 0, listed + ["upland"]).status() == 400
+    reply = admin().get("/storms/gale/report")
+    expect reply.text_at("best_agreement.center") == "relay-00"
+    expect reply.text_at("best_agreement.backup") == "upland"
+    expect reply.int_at("best_agreement.calls_saved") == 50
+  })
+}
+
 test "each part of a report has its figures under the right names" {
   with_server(() => {
     pose_gale()
