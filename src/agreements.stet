@@ -6,7 +6,7 @@ part proofs/agreements
 import ./overflow
 import ./rounds
 import ./routing
-import ./scenario { Center, Scenario }
+import ./scenario { Center, Scenario, max_backups }
 
 // `center` adds `backup` to the end of its list.
 pub data Agreement { center: Size, backup: Size }
@@ -19,6 +19,16 @@ pub fn Agreement.added_to(self, take scenario: Scenario) -> Scenario {
 }
 
 // ## The rules
+
+// The center could put this backup in its plan: it's another center, it isn't on the list already,
+// and the list has room for it.
+pub spec fn Agreement.can_be_made(self, scenario: Scenario) -> Bool {
+  @center < scenario.centers.size
+    and @backup < scenario.centers.size
+    and @backup != @center
+    and not scenario.centers[@center].backups.has(@backup)
+    and scenario.centers[@center].backups.size < max_backups
+}
 
 // `after` has this backup at the end of this center's list, and is otherwise the same as `before`.
 pub spec fn Agreement.is_all_that_differs(self, before: Scenario, after: Scenario) -> Bool {
@@ -60,10 +70,7 @@ pub spec fn Agreement.leaves_at_least(self, scenario: Scenario, calls: Int) -> B
 // those that tie, it's the one whose answered calls ring least in all, and then the first.
 pub fn best(scenario: Scenario) -> Agreement? {
   claim if result is none { none_leaves_fewer(scenario, unanswered_in(scenario)) }
-  claim if result is some(chosen) {
-    chosen.center < scenario.centers.size and chosen.backup < scenario.centers.size
-  }
-
+  claim if result is some(chosen) { chosen.can_be_made(scenario) }
   claim every changed: Scenario {
     if result is some(chosen) and chosen.is_all_that_differs(scenario, changed) {
       unanswered_in(changed) < unanswered_in(scenario)

@@ -8,7 +8,7 @@ import server/verbs { Verbs }
 import ./access { PlanEditor }
 import ./centers
 import ./names { Code }
-import ./scenario { Calls, Seconds }
+import ./scenario { Calls, Seconds, max_backups }
 
 pub fn add_routes(edit router: http.Router<Text>) {
   router.query("GET /centers", list_plans)
@@ -57,8 +57,6 @@ fn list_plans(_: SignedIn<Text>, edit tx: Tx) -> Plans { Plans { items: load_all
 fn show_plan(_: SignedIn<Text>, edit tx: Tx, code: Code) -> Plan {
   error.found(tx.one<Plan>("select * from {plan_rows()} plan where code = {code}"))
 }
-
-const max_backups = 20
 
 type BackupList = List<Code> where it.size <= max_backups
 

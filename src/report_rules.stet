@@ -103,7 +103,8 @@ spec fn is_best_advice(advice: Advice?, scenario: Scenario, codes: [Text]) -> Bo
   any agreement: agreements.Agreement { given.is_about(agreement, scenario, codes) }
 }
 
-// The advice names this agreement, says just what it would change, and no other would save more.
+// The advice names this agreement, which can be made. It says just what that would change, and no
+// other would save more.
 spec fn Advice.is_about(
   self,
   agreement: agreements.Agreement,
@@ -111,9 +112,8 @@ spec fn Advice.is_about(
   codes: [Text],
 ) -> Bool {
   left = agreements.unanswered_in(scenario) - @calls_saved
-  agreement.center < scenario.centers.size
+  agreement.can_be_made(scenario)
     and codes.get(agreement.center) == @center
-    and agreement.backup < scenario.centers.size
     and codes.get(agreement.backup) == @backup
     and @calls_saved > 0
     and agreements.none_leaves_fewer(scenario, left)

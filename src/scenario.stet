@@ -4,6 +4,9 @@
 pub type Calls = Int where 0 <= it <= 10_000_000
 pub type Seconds = Int where 1 <= it <= 86_400
 
+// The longest list that a plan may have.
+pub const max_backups = 20
+
 pub data Center {
   capacity: Calls,
   // How long a call that isn't answered here rings before it reaches the next center.
