@@ -3,6 +3,7 @@
 ## Open questions
 - **Which comes first, a center's second backup or its first backup's backups?** The spec doesn't say. Here a call tries all of its own center's list first, then those backups' lists, and so on. The other order would send a caller across the region while the manager's second choice sat idle.
 - **Does an added agreement also let the backup dispatch for a new area?** Here it doesn't, since that takes radio and computer links that a signature can't supply. An agreement only adds one backup to the end of one center's list.
+- **Should a center be able to name more than 20 backups?** The spec sets no limit. Here a center whose list is full is never advised to add to it, so a report may suggest nothing where a 21st backup would have saved calls, and doesn't say so.
 - **Who gets a backup's last desks when several areas ring in the same round?** Here they share them in proportion to their calls.
 - **What period does a capacity cover?** Here capacities and a storm's volumes count calls in the same period, such as the worst hour, and a desk that takes a call isn't freed in a later round.
 
@@ -12,7 +13,7 @@
 3. A center never answers more than its capacity, and a closed one answers nothing.
 4. No call returns to a center that it has tried, or goes to one that can't dispatch for its area.
 5. Nobody goes unanswered while a center that they rang has room, or before they've rung every backup that they can reach within the storm's ringing limit. Nobody rings past that limit.
-6. The suggested agreement saves as many calls as the report says, and no other would save more.
+6. The suggested agreement is one that its center can put in its plan. It saves as many calls as the report says, and no other that can be made would save more.
 7. Nobody changes a center's plan except its own managers and the planners.
 
 ## Other rules

@@ -66,7 +66,7 @@ These hold for any plans and storm on which the calculation finishes, and they'r
 - **Desks.** An open center answers as many of its own callers as its capacity allows, and never exceeds that capacity. A closed one answers nothing. Areas that ring together share a center's last desks in proportion, to within a call.
 - **Hops.** An area's calls never return to a center, and only go on to a named backup that can dispatch for the area. They try the backups in the order given above. Each hop adds the last center's ringing time, and none is past the storm's limit.
 - **Unanswered calls.** They have rung every backup that they could reach within the limit, each of those is full, and the report gives the true reason.
-- **The agreement.** It saves exactly the calls that the report says, and the areas listed are those that it changes. No other backup, added to the end of any center's list, would save more. If none is suggested, none would save a call.
+- **The agreement.** It adds another center to a list that has room for it and doesn't name it yet. It saves exactly the calls that the report says, and the areas listed are those that it changes. No other backup, added to the end of any list that has room, would save more. If none is suggested, none of those would save a call.
 - **Plans and storms.** Once they're read from the database, each center gets its own capacity, ringing time, backups, areas, calls and closure.
 
 The order of the backups is defined in src/routing.stet, and the sharing of desks in src/rounds.stet. The code is proved to match those definitions, and "would save more" is measured by them. That they say what this page does is tested, against a separate model that follows one call at a time.

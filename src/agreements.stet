@@ -49,7 +49,7 @@ pub spec fn unanswered_by_area(scenario: Scenario) -> [Int] {
 
 pub spec fn unanswered_in(scenario: Scenario) -> Int { unanswered_by_area(scenario).sum() }
 
-// Whether at least this many calls go unanswered, whichever center adds whichever backup.
+// Whether at least this many calls go unanswered, whichever agreement is made.
 pub spec fn none_leaves_fewer(scenario: Scenario, calls: Int) -> Bool {
   every center in 0..scenario.centers.size {
     every backup in 0..scenario.centers.size {
@@ -60,7 +60,9 @@ pub spec fn none_leaves_fewer(scenario: Scenario, calls: Int) -> Bool {
 
 pub spec fn Agreement.leaves_at_least(self, scenario: Scenario, calls: Int) -> Bool {
   every changed: Scenario {
-    if @is_all_that_differs(scenario, changed) { unanswered_in(changed) >= calls }
+    if @can_be_made(scenario) and @is_all_that_differs(scenario, changed) {
+      unanswered_in(changed) >= calls
+    }
   }
 }
 
@@ -88,6 +90,8 @@ pub fn best(scenario: Scenario) -> Agreement? {
   // Nothing rings for less than 0 seconds, so the first to be chosen has to save a call.
   var chosen: Agreement? = none, least_harm = (before.unanswered.sum(), 0)
   for center in 0..scenario.centers.size {
+    if scenario.centers[center].backups.size >= max_backups { continue }
+
     for backup, rerouted in rerouted_by_backup(scenario.centers, routes, center) {
       invariant is_best_so_far(scenario, chosen, least_harm, center, backup)
 
@@ -108,7 +112,10 @@ pub fn best(scenario: Scenario) -> Agreement? {
 // For each backup that `center` could add, the areas whose excess calls would reach it sooner. It
 // makes no difference to an area that never gets to this list, or has met that backup by its end.
 fn rerouted_by_backup(centers: [Center], routes: [List<Size>], center: Size) -> List<List<Size>> {
+  proved require routing.are_sound(centers, routes)
   claim result.size == centers.size
+  claim every backup, areas in result { areas.is_empty() or is_new_to(centers, center, backup) }
+
   claim every backup, areas in result {
     every area in 0..routes.size {
       if may_reroute(centers, area, routes[area], center, backup) { areas.has(area) }
@@ -117,6 +124,10 @@ fn rerouted_by_backup(centers: [Center], routes: [List<Size>], center: Size) -> 
 
   var rerouted = List.filled(centers.size, List<Size>())
   for area, route in routes {
+    invariant every backup, areas in rerouted {
+      areas.is_empty() or is_new_to(centers, center, backup)
+    }
+
     invariant every backup, areas in rerouted {
       every done in 0..area {
         if may_reroute(centers, done, routes[done], center, backup) { areas.has(done) }
@@ -128,15 +139,23 @@ fn rerouted_by_backup(centers: [Center], routes: [List<Size>], center: Size) -> 
 
     var is_met = List.filled(centers.size, false)
     is_met[area] = true
-    for tried in route[..round + 1] {
+    for step, tried in route[..round + 1] {
       invariant is_met.size == centers.size and every other in 0..centers.size {
         if is_met[other] { is_met_by(centers, area, route, round, other) }
+      }
+
+      invariant is_met[area] and every earlier in 0..step {
+        every named in centers[route[earlier]].backups { is_met.get(named) == true }
       }
 
       for backup in centers[tried].backups { is_met[backup] = true }
     }
 
+    prove is_met[center]
+    prove every named in centers[center].backups { is_met.get(named) == true }
     for backup, other in centers {
+      invariant every at, areas in rerouted { areas.is_empty() or is_new_to(centers, center, at) }
+
       if other.dispatches_for[area] and not is_met[backup] { rerouted[backup].push(area) }
     }
   }

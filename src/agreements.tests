@@ -50,8 +50,19 @@ test "nothing is suggested unless it saves a call" {
   expect best_for([center(offered: 5), center(), center(capacity: 5, not_for: [0])]) is none
 }
 
-// Replays the whole storm for every pair of centers. It's quick enough for regions and volumes that
-// are beyond the model, and it checks how ties are broken, which isn't proved.
+test "a list's last place can be filled, but none after it" {
+  size = each(19, 20)
+  var centers = List.filled(22, center())
+  centers[0] = center(offered: 5, backups: List.filled_by(size, rank => Size(rank + 2)))
+  centers[1] = center(capacity: 5)
+
+  // Only the center with desks can dispatch for the calls, so no other list is followed.
+  for at in 0..centers.size { centers[at].dispatches_for = List.filled(22, at <= 1) }
+  expect best_for(centers) == if size == 19 { Agreement { center: 0, backup: 1 } } else { none }
+}
+
+// Replays the whole storm for every agreement. It's quick enough for regions and volumes that are
+// beyond the model, and it checks how ties are broken, which isn't proved.
 fn best_with_no_shortcuts(scenario: Scenario) -> Agreement? {
   before = overflow.play(scenario.centers, routing.routes(scenario)).unanswered.sum()
   var helpful = List<(Int, Int, Size, Size)>()
@@ -59,6 +70,7 @@ fn best_with_no_shortcuts(scenario: Scenario) -> Agreement? {
     for backup in 0..scenario.centers.size {
       var changed = copy scenario
       changed.centers[center].backups.push(backup)
+      if changed.centers[center].backups.size > max_backups { continue }
       routes = routing.routes(changed)
       after = overflow.play(changed.centers, routes)
       if after.unanswered.sum() >= before { continue }

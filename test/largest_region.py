@@ -11,6 +11,7 @@ import urllib.request
 TOKEN = "the-admin-token-for-this-script"
 CODES = [f"{number:040}" for number in range(200)]
 MOST = 10_000_000
+MOST_BACKUPS = 20
 
 
 def call(method, path, body=None, status=200):
@@ -51,25 +52,28 @@ def submit(code, backups, dispatches_for, status=204):
     call("PUT", f"/centers/{code}/plan", plan, status)
 
 
-def run_storm(areas_per_center):
+def run_storm(areas_per_center, backups):
     """Every center is swamped except the last, which is idle and which nobody names."""
     *swamped, idle = CODES
     rng = random.Random(1)
     for code in swamped:
         others = [other for other in swamped if other != code]
-        submit(code, rng.sample(others, 20), rng.sample(CODES, areas_per_center))
-    submit(idle, swamped[:21], CODES, 400)
+        submit(code, rng.sample(others, backups), rng.sample(CODES, areas_per_center))
+    submit(idle, swamped[: MOST_BACKUPS + 1], CODES, 400)
     submit(idle, [], CODES)
     call("PUT", "/storms/worst", {"name": "Worst", "calls": dict.fromkeys(swamped, MOST)}, 204)
 
     start = time.monotonic()
     report = call("GET", "/storms/worst/report")
-    print(f"{areas_per_center} areas per center: {time.monotonic() - start:.1f} s")
+    print(f"{areas_per_center} areas and {backups} backups per center: {time.monotonic() - start:.1f} s")
 
     assert report["offered"] == len(swamped) * MOST
     assert report["answered"] == report["unanswered"] == len(swamped) * MOST // 2
-    assert report["best_agreement"]["backup"] == idle
-    assert report["best_agreement"]["calls_saved"] == MOST // 2
+    if backups < MOST_BACKUPS:
+        assert report["best_agreement"]["backup"] == idle
+        assert report["best_agreement"]["calls_saved"] == MOST // 2
+    else:
+        assert report["best_agreement"] is None
     plans = {plan["code"]: plan for plan in call("GET", "/centers")["items"]}
     assert report["areas"][-1]["hops"] == []
     for area in report["areas"][:-1]:
@@ -83,8 +87,10 @@ def main():
     try:
         wait_for_server()
         add_centers()
-        run_storm(areas_per_center=10)
-        run_storm(areas_per_center=len(CODES))
+        for areas_per_center in (10, len(CODES)):
+            # The search has the most to do when each list has one place left.
+            run_storm(areas_per_center, backups=MOST_BACKUPS - 1)
+            run_storm(areas_per_center, backups=MOST_BACKUPS)
     finally:
         server.terminate()
         server.wait()

@@ -33,6 +33,10 @@ spec fn is_best_so_far(
     }
 }
 
+spec fn is_new_to(centers: [Center], center: Int, backup: Size) -> Bool {
+  backup != center and not routing.backups_of(centers, center).has(backup)
+}
+
 // Whether the area's calls have met `backup` by the end of the list of this round's center.
 spec fn is_met_by(centers: [Center], area: Int, route: [Size], round: Int, backup: Int) -> Bool {
   backup == area or any earlier in 0..min(round + 1, route.size) {
