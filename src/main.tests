@@ -6,7 +6,7 @@ import sql { Sql }
 import tasks
 import server/access_test { Customer }
 import server/db { Schema }
-import server/scenarios { Reply, TestClient, anonymous, as_user, kill, start }
+import server/scenarios { Call, Reply, TestClient, anonymous, as_user, kill, start, wait }
 import server/test_db
 import ./report { Report }
 import ./samples
@@ -143,6 +143,31 @@ test "only planners hand out tokens, and one ends when it's replaced or its acco
     expect admin().post("/accounts/1/token", "").status() == 201
     expect admin().delete("/accounts/2").status() == 204
     expect bay.get("/accounts").status() == 401 and hill.get("/accounts").status() == 401
+  })
+}
+
+// Sends a request whose body is still arriving when another request has been answered.
+fn overtaken(slow: Call, quick: Call) -> Reply {
+  replies = tasks.map_index(2, i => {
+    if i == 0 { return slow.send() }
+    wait(500ms)
+    quick.send()
+  })
+
+  expect replies[1].status() is 201 | 204
+  replies[0]
+}
+
+test "a planner who's deleted during a request can't use it to get another's token" {
+  with_server(() => {
+    (pat, sam) = (add_planner("pat"), add_planner("sam"))
+    reply = overtaken(
+      pat.with_slow_body(2s).new_request("POST", "/accounts/2/token", `{}      `),
+      admin().new_request("DELETE", "/accounts/1", ""),
+    )
+
+    expect reply.status() == 401
+    expect sam.get("/accounts").status() == 200
   })
 }
 
