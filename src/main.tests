@@ -6,7 +6,9 @@ import sql { Sql }
 import tasks
 import server/access_test { Customer }
 import server/db { Schema }
-import server/scenarios { Call, Reply, TestClient, anonymous, as_user, kill, start, wait }
+import server/scenarios {
+  Call, Reply, TestClient, anonymous, as_user, fill_in_path, kill, served_routes, start, wait,
+}
 import server/test_db
 import ./report { Report }
 import ./samples
@@ -168,6 +170,37 @@ test "a planner who's deleted during a request can't use it to get another's tok
 
     expect reply.status() == 401
     expect sam.get("/accounts").status() == 200
+  })
+}
+
+const managers_routes: List<Text> = [
+  "GET /centers",
+  "GET /centers/:code",
+  "PUT /centers/:code/plan",
+]
+
+// It finds the routes by itself, so it covers those that are added later. Any body will do, since
+// a caller is refused before that's read.
+test "no route serves a request whose token has ended since it began" {
+  (method, suffix) = each(("DELETE", ""), ("POST", "/token"))
+  is_planner = each(true, false)
+  with_server(() => {
+    add_centers(["1"])
+    var id = 0
+    for (verb, pattern) in served_routes() {
+      if pattern == "/healthz" { continue }
+      caller = if is_planner { add_planner("pat") } else { add_manager("1") }
+      id += 1
+      slow =
+        caller.with_slow_body(2s).new_request(verb, fill_in_path(pattern, ["1"])[0], `{}      `)
+      reply = overtaken(slow, admin().new_request(method, "/accounts/{id}{suffix}", ""))
+
+      // A manager is turned away from a planner's route before the body arrives.
+      is_allowed = is_planner or managers_routes.has("{verb} {pattern}")
+      expect reply.status() == if is_allowed { 401 } else { 403 }
+    }
+
+    expect id >= 14
   })
 }
 
