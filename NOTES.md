@@ -15,6 +15,7 @@
 5. Nobody goes unanswered while a center that they rang has room, or before they've rung every backup that they can reach within the storm's ringing limit. Nobody rings past that limit.
 6. The suggested agreement is one that its center can put in its plan. It saves as many calls as the report says, and no other that can be made would save more.
 7. Nobody changes a center's plan except its own managers and the planners.
+8. Once a token is replaced or its account is deleted, no request starts work with it, even one that was already on its way.
 
 ## Other rules
 - A hop to a closed center takes a round and its ringing time, like a hop to a full one, and its list is still followed.

@@ -74,7 +74,7 @@ The order of the backups is defined in src/routing.stet, and the sharing of desk
 ### Who may change a plan
 It's proved that someone who isn't a planner is only admitted to edit a plan if looking up their account gave the center in the path. The compiler checks that only the handlers listed in src/main.stet write to the database, and that a statement takes its tables from src/access.stet.
 
-A proof can't see what SQL does, so signing in, that lookup and the rows that a statement changes are only tested. One test finds every route, including any that's added later, and tries it as a manager. It fails if a planner's route lets them in, or if another center's plan or any account changes. It watches the tables that hold those today, so a new table needs a query there.
+A proof can't see what SQL does, so signing in, that lookup and the rows that a statement changes are only tested. One test finds every route, including any that's added later, and tries it as a manager. It fails if a planner's route lets them in, or if another center's plan or any account changes. It watches the tables that hold those today, so a new table needs a query there. Another ends the caller's token while a request to each route is still arriving, and expects a refusal.
 
 ### Only tested
 - Which agreement is suggested when several save as many calls. It's compared with the model on 3,000 regions of up to 6 centers, and with a replay of every agreement on 120 regions of up to 24.

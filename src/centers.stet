@@ -4,10 +4,10 @@ import json { Json }
 import server/db { Tx }
 import server/http
 import server/verbs { Verbs }
-import ./access { Planner }
+import ./access { Bearer, Planner }
 import ./names { Code, Name }
 
-pub fn add_routes(edit router: http.Router<Text>) {
+pub fn add_routes(edit router: http.Router<Bearer>) {
   router.change("PUT /centers/:code", put_center)
   router.change("DELETE /centers/:code", delete_center)
 }

@@ -9,7 +9,7 @@ import system
 import server/config
 import server/db { Db, Tx }
 import server/http
-import ./access { Role }
+import ./access { Bearer, Role }
 import ./accounts
 import ./centers
 import ./database
@@ -30,7 +30,7 @@ claim never uses Db.write except [
   storms.delete_storm,
 ]
 
-fn add_routes(edit router: http.Router<Text>) {
+fn add_routes(edit router: http.Router<Bearer>) {
   accounts.add_routes(edit router)
   centers.add_routes(edit router)
   plans.add_routes(edit router)

@@ -3,14 +3,14 @@ import error
 import json { Json }
 import sql { Row }
 import server/db { Tx }
-import server/http { SignedIn }
+import server/http
 import server/verbs { Verbs }
-import ./access { PlanEditor }
+import ./access { Bearer, Member, PlanEditor }
 import ./centers
 import ./names { Code }
 import ./scenario { Calls, Seconds, max_backups }
 
-pub fn add_routes(edit router: http.Router<Text>) {
+pub fn add_routes(edit router: http.Router<Bearer>) {
   router.query("GET /centers", list_plans)
   router.query("GET /centers/:code", show_plan)
   router.change("PUT /centers/:code/plan", submit_plan)
@@ -52,9 +52,9 @@ pub fn load_all(edit tx: Tx) -> List<Plan> {
 
 data Plans is Json { items: List<Plan> }
 
-fn list_plans(_: SignedIn<Text>, edit tx: Tx) -> Plans { Plans { items: load_all(edit tx) } }
+fn list_plans(_: Member, edit tx: Tx) -> Plans { Plans { items: load_all(edit tx) } }
 
-fn show_plan(_: SignedIn<Text>, edit tx: Tx, code: Code) -> Plan {
+fn show_plan(_: Member, edit tx: Tx, code: Code) -> Plan {
   error.found(tx.one<Plan>("select * from {plan_rows()} plan where code = {code}"))
 }
 

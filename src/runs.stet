@@ -4,14 +4,14 @@ import json { Json }
 import server/db
 import server/http
 import server/verbs { Verbs }
-import ./access { Planner }
+import ./access { Bearer, Planner }
 import ./names { Code }
 import ./plans { Plan }
 import ./report { Report }
 import ./scenario { Center, Scenario }
 import ./storms { Storm }
 
-pub fn add_routes(edit router: http.Router<Text>) {
+pub fn add_routes(edit router: http.Router<Bearer>) {
   // A large and tangled region has tens of thousands of agreements to try.
   router.with(http.Options { time_limit: 5m }, group => {
     group.read("GET /storms/:code/report", run_storm)

@@ -6,12 +6,12 @@ import server/db { Page, Tx }
 import server/http
 import server/owned
 import server/verbs { Verbs }
-import ./access { Planner }
+import ./access { Bearer, Planner }
 import ./centers
 import ./names { Code, Name }
 import ./scenario { Calls, Seconds }
 
-pub fn add_routes(edit router: http.Router<Text>) {
+pub fn add_routes(edit router: http.Router<Bearer>) {
   router.read("GET /storms", list_storms)
   router.query("GET /storms/:code", load)
   router.change("PUT /storms/:code", put_storm)
