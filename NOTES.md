@@ -3,9 +3,12 @@
 ## Open questions
 - **Which comes first, a center's second backup or its first backup's backups?** The spec doesn't say. Here a call tries all of its own center's list first, then those backups' lists, and so on. The other order would send a caller across the region while the manager's second choice sat idle.
 - **Does an added agreement also let the backup dispatch for a new area?** Here it doesn't, since that takes radio and computer links that a signature can't supply. An agreement only adds one backup to the end of one center's list.
+- **May an agreement put its backup ahead of others on the list?** Here it only goes last. So if callers hang up before the end of a list, a report can suggest nothing although naming an idle center first would save every call.
+- **May the suggested backup be a center that the storm has closed?** Here it may, since calls go on to that center's own backups, and one agreement can reach several of them that way. The advice doesn't say that it's closed.
 - **Should a center be able to name more than 20 backups?** The spec sets no limit. Here a center whose list is full is never advised to add to it, so a report may suggest nothing where a 21st backup would have saved calls, and doesn't say so.
 - **Who gets a backup's last desks when several areas ring in the same round?** Here they share them in proportion to their calls.
 - **What period does a capacity cover?** Here capacities and a storm's volumes count calls in the same period, such as the worst hour, and a desk that takes a call isn't freed in a later round.
+- **Should a planner's deletion end the tokens that they handed out?** Here it doesn't. A planner sees each token that they issue, and can go on using it, so replace those too when one leaves. Ending them automatically would also sign out the people who rightly hold them.
 
 ## Rules that must always hold
 1. No call is lost or counted twice: answered and unanswered calls add up exactly to the calls offered.
