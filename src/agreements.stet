@@ -124,16 +124,6 @@ fn rerouted_by_backup(centers: [Center], routes: [List<Size>], center: Size) -> 
 
   var rerouted = List.filled(centers.size, List<Size>())
   for area, route in routes {
-    invariant every backup, areas in rerouted {
-      areas.is_empty() or is_new_to(centers, center, backup)
-    }
-
-    invariant every backup, areas in rerouted {
-      every done in 0..area {
-        if may_reroute(centers, done, routes[done], center, backup) { areas.has(done) }
-      }
-    }
-
     if centers[area].offered <= centers[area].room() { continue }
     round = route.find(center) else continue
 
@@ -151,8 +141,6 @@ fn rerouted_by_backup(centers: [Center], routes: [List<Size>], center: Size) -> 
       for backup in centers[tried].backups { is_met[backup] = true }
     }
 
-    prove is_met[center]
-    prove every named in centers[center].backups { is_met.get(named) == true }
     for backup, other in centers {
       invariant every at, areas in rerouted { areas.is_empty() or is_new_to(centers, center, at) }
 

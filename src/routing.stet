@@ -131,6 +131,7 @@ pub fn full_route(centers: [Center], area: Size) -> List<Size> {
   var route: List<Size> = [area], is_seen = List.filled(centers.size, false), next = 0
   is_seen[area] = true
   while next < route.size {
+    // The route is sound so far, and has every backup of the lists that it has been through.
     invariant is_sound(centers, area, route) and next <= route.size
     invariant route == after_lists(centers, area, next)
     invariant is_seen.size == centers.size and every center in route { is_seen[center] }
