@@ -397,6 +397,7 @@ test "a report exposes a shared backup, and its advice works when it's taken" {
     expect before.json_at("shared_backups.0.areas") == `["bay","hill"]`
     expect before.text_at("best_agreement.center") == "metro"
     expect before.text_at("best_agreement.backup") == "upland"
+    expect before.json_at("best_agreement.backup_is_closed") == "false"
     expect before.int_at("best_agreement.calls_saved") == 60
 
     expect submit(add_manager("metro"), "metro", 100, ["upland"], ["bay", "hill"]).status() == 204
@@ -421,6 +422,24 @@ test "a center whose list is full isn't advised to add to it" {
     expect reply.text_at("best_agreement.center") == "relay-00"
     expect reply.text_at("best_agreement.backup") == "upland"
     expect reply.int_at("best_agreement.calls_saved") == 50
+  })
+}
+
+test "advice that names a closed center says so" {
+  with_server(() => {
+    add_centers(["coast", "hub", "east", "west"])
+    expect submit(admin(), "coast", 10).status() == 204
+    expect submit(admin(), "hub", 99, ["east", "west"], ["coast"]).status() == 204
+    for code in ["east", "west"] {
+      expect submit(admin(), code, 25, [], ["coast"]).status() == 204
+    }
+
+    gale = `{"name":"Gale","calls":{"coast":60},"closed":["hub"]}`
+    expect admin().put("/storms/gale", gale).status() == 204
+
+    expect admin().get("/storms/gale/report").json_at("best_agreement")
+      == `{"center":"coast","backup":"hub","backup_is_closed":true,"calls_saved":50,`
+        + `"areas":[{"area":"coast","unanswered_before":50,"unanswered_after":0}]}`
   })
 }
 

@@ -55,7 +55,15 @@ pub data SharedBackup {
 }
 
 // What would change if `center` added `backup` to the end of its list.
-pub data Advice { center: Text, backup: Text, calls_saved: Int, areas: List<AreaChange> }
+pub data Advice {
+  center: Text,
+  backup: Text,
+  // A closed center can still help, since calls go on to its own backups.
+  backup_is_closed: Bool,
+  calls_saved: Int,
+  areas: List<AreaChange>,
+}
+
 pub data AreaChange { area: Text, unanswered_before: Int, unanswered_after: Int }
 
 pub fn of(scenario: Scenario, codes: [Text]) -> Report {
@@ -248,6 +256,7 @@ fn advise(scenario: Scenario, codes: [Text], before: Outcome) -> Advice? {
   advice = Advice {
     center: codes[agreement.center],
     backup: codes[agreement.backup],
+    backup_is_closed: scenario.centers[agreement.backup].is_closed,
     calls_saved: before.unanswered.sum() - after.unanswered.sum(),
     areas: areas.filter(area => area.unanswered_after != area.unanswered_before),
   }

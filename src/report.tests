@@ -75,6 +75,7 @@ test "the advice shows an area that the agreement would leave worse off" {
   expect of(Scenario { centers }, samples.codes).best_agreement == Advice {
     center: "a",
     backup: "c",
+    backup_is_closed: false,
     calls_saved: 17,
     areas: [
       AreaChange { area: "a", unanswered_before: 20, unanswered_after: 0 },
