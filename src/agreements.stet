@@ -3,18 +3,26 @@
 // help an area that never uses it, or take desks from one that had no other.
 part proofs/agreements
 
+import json { Json }
 import ./overflow
 import ./rounds
 import ./routing
 import ./scenario { Center, Scenario, max_backups }
 
-// `center` adds `backup` to the end of its list.
-pub data Agreement { center: Size, backup: Size }
+// `center` adds `backup` at one end of its list.
+pub data Agreement { center: Size, backup: Size, place: Place }
+
+pub type Place = first | last
+pub Place is Json
 
 pub fn Agreement.added_to(self, take scenario: Scenario) -> Scenario {
   claim @is_all_that_differs(old scenario, result)
 
-  scenario.centers[@center].backups.push(@backup)
+  match @place {
+    :first => scenario.centers[@center].backups.insert(0, @backup)
+    :last => scenario.centers[@center].backups.push(@backup)
+  }
+
   scenario
 }
 
@@ -30,7 +38,8 @@ pub spec fn Agreement.can_be_made(self, scenario: Scenario) -> Bool {
     and scenario.centers[@center].backups.size < max_backups
 }
 
-// `after` has this backup at the end of this center's list, and is otherwise the same as `before`.
+// `after` has this backup in its place on this center's list, and is otherwise the same as
+// `before`.
 pub spec fn Agreement.is_all_that_differs(self, before: Scenario, after: Scenario) -> Bool {
   @center < before.centers.size
     and after.max_ring_seconds == before.max_ring_seconds
@@ -38,8 +47,15 @@ pub spec fn Agreement.is_all_that_differs(self, before: Scenario, after: Scenari
     and every at, center in after.centers {
       was = before.centers[at]
       center == Center { ..was, backups: center.backups }
-        and center.backups == if at == @center { was.backups + [@backup] } else { was.backups }
+        and center.backups == if at == @center { @list_after(was.backups) } else { was.backups }
     }
+}
+
+pub spec fn Agreement.list_after(self, backups: [Size]) -> [Size] {
+  match @place {
+    :first => [@backup] + backups
+    :last => backups + [@backup]
+  }
 }
 
 // Each area's unanswered calls, if the whole storm is played with no shortcuts.
@@ -51,9 +67,14 @@ pub spec fn unanswered_in(scenario: Scenario) -> Int { unanswered_by_area(scenar
 
 // Whether at least this many calls go unanswered, whichever agreement is made.
 pub spec fn none_leaves_fewer(scenario: Scenario, calls: Int) -> Bool {
+  none_placed_leaves_fewer(scenario, :first, calls)
+    and none_placed_leaves_fewer(scenario, :last, calls)
+}
+
+pub spec fn none_placed_leaves_fewer(scenario: Scenario, place: Place, calls: Int) -> Bool {
   every center in 0..scenario.centers.size {
     every backup in 0..scenario.centers.size {
-      Agreement { center, backup }.leaves_at_least(scenario, calls)
+      Agreement { center, backup, place }.leaves_at_least(scenario, calls)
     }
   }
 }
@@ -69,7 +90,9 @@ pub spec fn Agreement.leaves_at_least(self, scenario: Scenario, calls: Int) -> B
 // ## The search
 
 // The agreement that leaves the fewest calls unanswered, or none if no agreement saves a call. Of
-// those that tie, it's the one whose answered calls ring least in all, and then the first.
+// those that tie, any that goes last beats any that goes first, since managers would rather keep
+// their first choice. Then it's the one whose answered calls ring least in all, and then the one
+// with the earliest center and backup.
 pub fn best(scenario: Scenario) -> Agreement? {
   claim if result is none { none_leaves_fewer(scenario, unanswered_in(scenario)) }
   claim if result is some(chosen) { chosen.can_be_made(scenario) }
@@ -87,30 +110,35 @@ pub fn best(scenario: Scenario) -> Agreement? {
     return none
   }
 
-  // Nothing rings for less than 0 seconds, so the first to be chosen has to save a call.
-  var chosen: Agreement? = none, least_harm = (before.unanswered.sum(), 0)
+  // A harm is the calls left unanswered, whether the backup goes first, and the seconds of ringing.
+  // Nothing can beat this one on the last two, so whatever is chosen has to save a call.
+  var chosen: Agreement? = none, least_harm = (before.unanswered.sum(), false, 0)
   for center in 0..scenario.centers.size {
     if scenario.centers[center].backups.size >= max_backups { continue }
 
     for backup, rerouted in rerouted_by_backup(scenario.centers, routes, center) {
       invariant is_best_so_far(scenario, chosen, least_harm, center, backup)
 
-      agreement = Agreement { center, backup }
-      if rerouted.is_empty() {
-        proof changes_nothing(scenario, agreement)
-        continue
-      }
+      for place in Place.all {
+        agreement = Agreement { center, backup, place }
+        if rerouted.is_empty() {
+          proof changes_nothing(scenario, agreement)
+          continue
+        }
 
-      harm = harm_after(scenario, agreement, copy routes, rerouted)
-      if harm < least_harm { (chosen, least_harm) = (agreement, harm) }
+        (unanswered, seconds) = harm_after(scenario, agreement, copy routes, rerouted)
+        harm = (unanswered, place is :first, seconds)
+        if harm < least_harm { (chosen, least_harm) = (agreement, harm) }
+      }
     }
   }
 
   chosen
 }
 
-// For each backup that `center` could add, the areas whose excess calls would reach it sooner. It
-// makes no difference to an area that never gets to this list, or has met that backup by its end.
+// For each backup that `center` could add, the areas whose excess calls would reach it sooner. In
+// either place, it makes no difference to an area that never gets to this list, or has already met
+// that backup. One that's on this list can't be added, so it has no areas.
 fn rerouted_by_backup(centers: [Center], routes: [List<Size>], center: Size) -> List<List<Size>> {
   proved require routing.are_sound(centers, routes)
   claim result.size == centers.size

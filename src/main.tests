@@ -397,6 +397,7 @@ test "a report exposes a shared backup, and its advice works when it's taken" {
     expect before.json_at("shared_backups.0.areas") == `["bay","hill"]`
     expect before.text_at("best_agreement.center") == "metro"
     expect before.text_at("best_agreement.backup") == "upland"
+    expect before.text_at("best_agreement.place") == "last"
     expect before.json_at("best_agreement.backup_is_closed") == "false"
     expect before.int_at("best_agreement.calls_saved") == 60
 
@@ -438,7 +439,7 @@ test "advice that names a closed center says so" {
     expect admin().put("/storms/gale", gale).status() == 204
 
     expect admin().get("/storms/gale/report").json_at("best_agreement")
-      == `{"center":"coast","backup":"hub","backup_is_closed":true,"calls_saved":50,`
+      == `{"center":"coast","backup":"hub","place":"last","backup_is_closed":true,"calls_saved":50,`
         + `"areas":[{"area":"coast","unanswered_before":50,"unanswered_after":0}]}`
   })
 }

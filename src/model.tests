@@ -71,21 +71,28 @@ pub fn follow_calls(scenario: Scenario) -> List<Call> {
   calls
 }
 
-// Tries every pair of centers, and returns the best as (center, backup, calls saved).
-pub fn best_agreement(scenario: Scenario) -> (Int, Int, Int)? {
+pub data Suggestion { center: Int, backup: Int, goes_first: Bool, calls_saved: Int }
+
+// Tries every pair of centers, with the backup at each end of the list.
+pub fn best_agreement(scenario: Scenario) -> Suggestion? {
   before = follow_calls(scenario).count(call => call.fate is :answered)
-  var helpful = List<(Int, Int, Int, Int)>()
+  var helpful = List<(Int, Bool, Int, Int, Int)>()
   for center in 0..scenario.centers.size {
+    list = scenario.centers[center].backups
     for backup in 0..scenario.centers.size {
-      var changed = copy scenario
-      changed.centers[center].backups.push(backup)
-      answered = follow_calls(changed).filter(call => call.fate is :answered)
-      if answered.size > before {
-        helpful.push((before - answered.size, answered.sum(call => call.seconds), center, backup))
+      if backup == center or list.has(backup) or list.size == 20 { continue }
+      for goes_first in [false, true] {
+        var changed = copy scenario
+        changed.centers[center].backups.insert(if goes_first { 0 } else { list.size }, backup)
+        answered = follow_calls(changed).filter(call => call.fate is :answered)
+        if answered.size > before {
+          seconds = answered.sum(call => call.seconds)
+          helpful.push((before - answered.size, goes_first, seconds, center, backup))
+        }
       }
     }
   }
 
-  (change, _, center, backup) = try helpful.min()
-  (center, backup, -change)
+  (change, goes_first, _, center, backup) = try helpful.min()
+  Suggestion { center, backup, goes_first, calls_saved: -change }
 }

@@ -54,10 +54,11 @@ pub data SharedBackup {
   turned_away: Int,
 }
 
-// What would change if `center` added `backup` to the end of its list.
+// What would change if `center` added `backup` at this end of its list.
 pub data Advice {
   center: Text,
   backup: Text,
+  place: agreements.Place,
   // A closed center can still help, since calls go on to its own backups.
   backup_is_closed: Bool,
   calls_saved: Int,
@@ -256,6 +257,7 @@ fn advise(scenario: Scenario, codes: [Text], before: Outcome) -> Advice? {
   advice = Advice {
     center: codes[agreement.center],
     backup: codes[agreement.backup],
+    place: agreement.place,
     backup_is_closed: scenario.centers[agreement.backup].is_closed,
     calls_saved: before.unanswered.sum() - after.unanswered.sum(),
     areas: areas.filter(area => area.unanswered_after != area.unanswered_before),

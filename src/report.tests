@@ -75,6 +75,7 @@ test "the advice shows an area that the agreement would leave worse off" {
   expect of(Scenario { centers }, samples.codes).best_agreement == Advice {
     center: "a",
     backup: "c",
+    place: :last,
     backup_is_closed: false,
     calls_saved: 17,
     areas: [
@@ -132,18 +133,34 @@ fn compare_calls_with_model(found: Report, scenario: Scenario) {
     == shared.sorted_by(backup => (-backup.turned_away, backup.center[..]))
 }
 
-fn compare_with_model(scenario: Scenario) {
-  found = of(scenario, samples.codes)
-  compare_calls_with_model(found, scenario)
-
-  advised = found.best_agreement.map(advice => (advice.center, advice.backup, advice.calls_saved))
-  expect advised == model.best_agreement(scenario)
-    .map(((center, backup, saved)) => (samples.codes[center], samples.codes[backup], saved))
+fn compare_advice_with_model(found: Report, scenario: Scenario) {
+  expect found.best_agreement.map(advice => Advice { ..advice, areas: [] })
+    == model.best_agreement(scenario).map(best => Advice {
+      center: samples.codes[best.center],
+      backup: samples.codes[best.backup],
+      place: if best.goes_first { :first } else { :last },
+      backup_is_closed: scenario.centers[best.backup].is_closed,
+      calls_saved: best.calls_saved,
+      areas: [],
+    })
 }
 
 test "reports agree with a model that follows each call, and tries every agreement" {
   set_time_limit(120s)
-  for seed in 0..3000 { compare_with_model(samples.generated(u64(seed))) }
+  var first = 0, closed = 0
+  for seed in 0..3000 {
+    scenario = samples.generated(u64(seed))
+    found = of(scenario, samples.codes)
+    compare_calls_with_model(found, scenario)
+    compare_advice_with_model(found, scenario)
+
+    advice = found.best_agreement else continue
+    if advice.place is :first { first += 1 }
+    if advice.backup_is_closed { closed += 1 }
+  }
+
+  // The rarer kinds of advice are among them.
+  expect first >= 50 and closed >= 1
 }
 
 test "calls go where the model's do in larger regions, with longer lists" (seed: u64) {

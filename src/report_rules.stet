@@ -115,6 +115,7 @@ spec fn Advice.is_about(
   agreement.can_be_made(scenario)
     and codes.get(agreement.center) == @center
     and codes.get(agreement.backup) == @backup
+    and @place == agreement.place
     and @backup_is_closed == scenario.centers[agreement.backup].is_closed
     and @calls_saved > 0
     and agreements.none_leaves_fewer(scenario, left)

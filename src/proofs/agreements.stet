@@ -11,7 +11,7 @@ spec fn Agreement.leaves(self, scenario: Scenario, calls: Int) -> Bool {
 spec fn is_best_so_far(
   scenario: Scenario,
   chosen: Agreement?,
-  harm: (Int, Int),
+  harm: (Int, Bool, Int),
   center: Int,
   backup: Int,
 ) -> Bool {
@@ -22,12 +22,17 @@ spec fn is_best_so_far(
       and agreement.leaves(scenario, harm.0)
       and harm.0 < unanswered_in(scenario)
   } else {
-    harm.0 == unanswered_in(scenario) and harm.1 == 0
+    harm.0 == unanswered_in(scenario) and not harm.1 and harm.2 == 0
   })
     and every tried in 0..size {
       every added in 0..size {
         if tried < center or (tried == center and added < backup) {
-          Agreement { center: tried, backup: added }.leaves_at_least(scenario, harm.0)
+          Agreement { center: tried, backup: added, place: :first }.leaves_at_least(
+            scenario, harm.0,
+          )
+            and Agreement { center: tried, backup: added, place: :last }.leaves_at_least(
+              scenario, harm.0,
+            )
         }
       }
     }
