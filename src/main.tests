@@ -56,10 +56,11 @@ fn submit(
   capacity: Int,
   backups: [Text] = [],
   dispatches_for: [Text] = [],
+  ring_seconds: Int = 10,
 ) -> Reply {
   plan = json.object()
     .put("capacity", capacity)
-    .put("ring_seconds", 10)
+    .put("ring_seconds", ring_seconds)
     .put("backups", backups)
     .put("dispatches_for", dispatches_for)
   client.put("/centers/{center}/plan", plan.finish())
@@ -426,24 +427,6 @@ test "a center whose list is full isn't advised to add to it" {
   })
 }
 
-test "advice that names a closed center says so" {
-  with_server(() => {
-    add_centers(["coast", "hub", "east", "west"])
-    expect submit(admin(), "coast", 10).status() == 204
-    expect submit(admin(), "hub", 99, ["east", "west"], ["coast"]).status() == 204
-    for code in ["east", "west"] {
-      expect submit(admin(), code, 25, [], ["coast"]).status() == 204
-    }
-
-    gale = `{"name":"Gale","calls":{"coast":60},"closed":["hub"]}`
-    expect admin().put("/storms/gale", gale).status() == 204
-
-    expect admin().get("/storms/gale/report").json_at("best_agreement")
-      == `{"center":"coast","backup":"hub","place":"last","backup_is_closed":true,"calls_saved":50,`
-        + `"areas":[{"area":"coast","unanswered_before":50,"unanswered_after":0}]}`
-  })
-}
-
 test "each part of a report has its figures under the right names" {
   with_server(() => {
     pose_gale()
@@ -555,5 +538,124 @@ test "a region that's entered through the routes gets the report that it would i
     reply = admin().get("/storms/gale/report")
     expect json.decode<Report>(reply.body) == report.of(scenario, codes)
     expect reply.json_at("centers_without_plans") == json.encode(unplanned.sorted())
+  })
+}
+
+// ## Where a backup goes
+
+// Adds a center that rings for 20 seconds, or replaces its plan.
+fn set_plan(center: Str, capacity: Int, backups: [Text] = [], dispatches_for: [Text] = []) {
+  add_centers([center])
+  expect submit(admin(), center, capacity, backups, dispatches_for, 20).status() == 204
+}
+
+// Coast's callers ring at Metro, which is full, and would hang up before they got any further.
+fn set_up_coast() {
+  add_centers(["coast"])
+  set_plan("metro", 30, [], ["coast"])
+  set_plan("upland", 50, [], ["coast"])
+  set_plan("coast", 10, ["metro"])
+}
+
+fn report_on_storm(
+  calls: [(Text, Int)] = [("coast", 60), ("metro", 30)],
+  closed: [Text] = [],
+  limit: Int? = 30,
+) -> Reply {
+  storm = json.object()
+    .put("name", "Surge")
+    .put("calls", Map.of_pairs(calls))
+    .put("closed", closed)
+    .put("max_ring_seconds", limit)
+  expect admin().put("/storms/surge", storm.finish()).status() == 204
+  admin().get("/storms/surge/report")
+}
+
+fn outline(reply: Reply) -> Text {
+  unanswered = "{reply.int_at("unanswered")} unanswered"
+  advice = json.decode<Report>(reply.body).best_agreement else return "{unanswered}, no advice"
+  "{unanswered}, {advice.center} adds {advice.backup} {advice.place.name} to save {advice.calls_saved}"
+}
+
+test "a backup is advised first if callers would hang up, and that works when it's taken" {
+  with_server(() => {
+    set_up_coast()
+    before = report_on_storm()
+    expect before.int_at("unanswered") == 50
+    expect before.json_at("best_agreement")
+      == `{"center":"coast","backup":"upland","place":"first","backup_is_closed":false,`
+        + `"calls_saved":50,"areas":[{"area":"coast","unanswered_before":50,"unanswered_after":0}]}`
+
+    expect submit(add_manager("coast"), "coast", 10, ["upland", "metro"], [], 20).status() == 204
+    expect outline(report_on_storm()) == "0 unanswered, no advice"
+  })
+}
+
+test "a backup goes last if that saves as many calls, though they ring for longer" {
+  with_server(() => {
+    set_up_coast()
+    expect outline(report_on_storm(limit: 40)) == "50 unanswered, coast adds upland last to save 50"
+  })
+}
+
+test "the advice counts the loss of a backup that's pushed past the ringing limit" {
+  with_server(() => {
+    set_up_coast()
+    calls: List<(Text, Int)> = [("coast", 60), ("metro", 10)]
+    set_plan("upland", 35, [], ["coast"])
+    expect outline(report_on_storm(calls)) == "30 unanswered, coast adds upland first to save 15"
+    set_plan("upland", 20, [], ["coast"])
+    expect outline(report_on_storm(calls)) == "30 unanswered, no advice"
+  })
+}
+
+test "a backup that's already on the list isn't moved to the front" {
+  with_server(() => {
+    set_up_coast()
+    set_plan("coast", 10, ["metro", "upland"])
+    expect outline(report_on_storm()) == "50 unanswered, no advice"
+  })
+}
+
+test "the advice counts the desks that going first takes from another area" {
+  with_server(() => {
+    set_up_coast()
+    set_plan("hill", 0, ["upland"])
+    set_plan("vale", 0)
+    set_plan("west", 35, [], ["vale"])
+    set_plan("upland", 50, [], ["coast", "hill"])
+
+    reply = report_on_storm([("coast", 60), ("metro", 30), ("hill", 10), ("vale", 35)])
+    expect outline(reply) == "85 unanswered, coast adds upland first to save 40"
+    expect reply.json_at("best_agreement.areas")
+      == `[{"area":"coast","unanswered_before":50,"unanswered_after":9},`
+        + `{"area":"hill","unanswered_before":0,"unanswered_after":1}]`
+  })
+}
+
+test "a full list gets no new first backup, but one with a place left does" {
+  with_server(() => {
+    set_up_coast()
+    relays = List.filled_by(19, rank => "relay-{rank}")
+    for code in relays { set_plan(code, 0, [], ["coast"]) }
+    var backups: List<Text> = ["metro"]
+    backups.append(relays)
+    set_plan("coast", 10, backups)
+    expect outline(report_on_storm()) == "50 unanswered, no advice"
+
+    set_plan("coast", 10, backups[..19])
+    expect outline(report_on_storm()) == "50 unanswered, coast adds upland first to save 50"
+  })
+}
+
+test "advice that names a closed center says so" {
+  with_server(() => {
+    set_plan("coast", 10)
+    for code in ["east", "west"] { set_plan(code, 25, [], ["coast"]) }
+    set_plan("hub", 99, ["east", "west"], ["coast"])
+
+    expect report_on_storm([("coast", 60)], closed: ["hub"], limit: none).json_at("best_agreement")
+      == `{"center":"coast","backup":"hub","place":"last","backup_is_closed":true,`
+        + `"calls_saved":50,"areas":[{"area":"coast","unanswered_before":50,"unanswered_after":0}]}`
   })
 }
