@@ -659,3 +659,39 @@ test "advice that names a closed center says so" {
         + `"calls_saved":50,"areas":[{"area":"coast","unanswered_before":50,"unanswered_after":0}]}`
   })
 }
+
+test "advice that's taken is accepted, and saves exactly the calls that it says" {
+  set_time_limit(120s)
+  with_server(() => {
+    codes = samples.codes[..6]
+    add_centers(codes.map(code => code[..]))
+    var rng = random.new(0), places = List<Text>()
+    for seed in 0..200 {
+      scenario = samples.generated(u64(seed))
+      if scenario.centers.size != codes.size { continue }
+      for at, center in scenario.centers {
+        expect admin().put("/centers/{codes[at]}/plan", plan_json(center, codes, edit rng)).status()
+          == 204
+      }
+
+      storm = storm_json(scenario, codes, List.filled_by(codes.size, at => at))
+      expect admin().put("/storms/gale", storm).status() == 204
+      before = json.decode<Report>(admin().get("/storms/gale/report").body)
+      advice = before.best_agreement else continue
+      places.push(advice.place.name)
+
+      at = codes.find(advice.center) else panic("the advice names a center")
+      backup = codes.find(advice.backup) else panic("the advice names a backup")
+      var center = copy scenario.centers[at]
+      center.backups.insert(if advice.place is :first { 0 } else { center.backups.size }, backup)
+      expect admin()
+          .put("/centers/{advice.center}/plan", plan_json(center, codes, edit rng))
+          .status()
+        == 204
+      expect admin().get("/storms/gale/report").int_at("unanswered")
+        == before.unanswered - advice.calls_saved
+    }
+
+    expect places.has("first") and places.has("last")
+  })
+}
