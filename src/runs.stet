@@ -12,8 +12,8 @@ import ./scenario { Center, Scenario }
 import ./storms { Storm }
 
 pub fn add_routes(edit router: http.Router<Bearer>) {
-  // A large and tangled region has tens of thousands of agreements to try.
-  router.with(http.Options { time_limit: 5m }, group => {
+  // A large and tangled region has tens of thousands of agreements to try, each in two places.
+  router.with(http.Options { time_limit: 10m }, group => {
     group.read("GET /storms/:code/report", run_storm)
   })
 }

@@ -1,5 +1,6 @@
 #!/usr/bin/env python3
 """Fills the built server with the largest region that it allows, and runs a storm on it."""
+import contextlib
 import json
 import os
 import random
@@ -12,6 +13,7 @@ TOKEN = "the-admin-token-for-this-script"
 CODES = [f"{number:040}" for number in range(200)]
 MOST = 10_000_000
 MOST_BACKUPS = 20
+RING_SECONDS = 86_400
 
 
 def call(method, path, body=None, status=200):
@@ -22,7 +24,7 @@ def call(method, path, body=None, status=200):
         method=method,
     )
     try:
-        reply = urllib.request.urlopen(request, timeout=300)
+        reply = urllib.request.urlopen(request, timeout=600)
     except urllib.error.HTTPError as refusal:
         reply = refusal
     text = reply.read()
@@ -47,30 +49,37 @@ def add_centers():
 
 
 def submit(code, backups, dispatches_for, status=204):
-    plan = {"capacity": MOST // 2, "ring_seconds": 86_400}
+    plan = {"capacity": MOST // 2, "ring_seconds": RING_SECONDS}
     plan |= {"backups": backups, "dispatches_for": dispatches_for}
     call("PUT", f"/centers/{code}/plan", plan, status)
 
 
-def run_storm(areas_per_center, backups):
+def at_random(rng, code, others, count):
+    return rng.sample(others, count)
+
+
+def run_storm(areas_per_center, backups, max_ring_seconds=None, choose=at_random):
     """Every center is swamped except the last, which is idle and which nobody names."""
     *swamped, idle = CODES
     rng = random.Random(1)
     for code in swamped:
         others = [other for other in swamped if other != code]
-        submit(code, rng.sample(others, backups), rng.sample(CODES, areas_per_center))
+        submit(code, choose(rng, code, others, backups), rng.sample(CODES, areas_per_center))
     submit(idle, swamped[: MOST_BACKUPS + 1], CODES, 400)
     submit(idle, [], CODES)
-    call("PUT", "/storms/worst", {"name": "Worst", "calls": dict.fromkeys(swamped, MOST)}, 204)
+    storm = {"name": "Worst", "calls": dict.fromkeys(swamped, MOST)}
+    call("PUT", "/storms/worst", storm | {"max_ring_seconds": max_ring_seconds}, 204)
 
     start = time.monotonic()
     report = call("GET", "/storms/worst/report")
-    print(f"{areas_per_center} areas and {backups} backups per center: {time.monotonic() - start:.1f} s")
+    shape = f"{areas_per_center} areas and {backups} backups per center, {choose.__name__}"
+    print(f"{shape}, ringing limit {max_ring_seconds}: {time.monotonic() - start:.1f} s")
 
     assert report["offered"] == len(swamped) * MOST
     assert report["answered"] == report["unanswered"] == len(swamped) * MOST // 2
     if backups < MOST_BACKUPS:
         assert report["best_agreement"]["backup"] == idle
+        assert report["best_agreement"]["place"] == ("first" if max_ring_seconds else "last")
         assert report["best_agreement"]["calls_saved"] == MOST // 2
     else:
         assert report["best_agreement"] is None
@@ -82,18 +91,26 @@ def run_storm(areas_per_center, backups):
         assert all(area["area"] in plans[center]["dispatches_for"] for center in tried[1:])
 
 
-def main():
+@contextlib.contextmanager
+def largest_region():
     server = subprocess.Popen([os.environ["PROGRAM"]], env=os.environ | {"ADMIN_TOKEN": TOKEN})
     try:
         wait_for_server()
         add_centers()
-        for areas_per_center in (10, len(CODES)):
-            # The search has the most to do when each list has one place left.
-            run_storm(areas_per_center, backups=MOST_BACKUPS - 1)
-            run_storm(areas_per_center, backups=MOST_BACKUPS)
+        yield
     finally:
         server.terminate()
         server.wait()
+
+
+def main():
+    with largest_region():
+        # The search has the most to do when each list has one place left. If each center also
+        # dispatches for every area, and nobody hangs up, that's a job for slow/longest_search.py.
+        for backups in (MOST_BACKUPS - 1, MOST_BACKUPS):
+            run_storm(10, backups)
+            run_storm(len(CODES), backups, max_ring_seconds=RING_SECONDS)
+        run_storm(len(CODES), MOST_BACKUPS)
 
 
 if __name__ == "__main__":
