@@ -54,6 +54,8 @@ Each but `GET /healthz` needs a bearer token.
 | `POST /accounts/:id/token` | A planner | Gives the account a token, and ends its last one |
 | `GET /accounts`, `DELETE /accounts/:id` | A planner | Lists or deletes accounts |
 
+When a planner leaves, delete their account, and replace every token that they issued to others. They've seen those tokens, and deleting the account doesn't end them.
+
 Storms and accounts are listed in pages: pass a reply's `next` as `?after=`.
 
 A code has up to 40 lowercase letters, digits or hyphens. A region has up to 200 centers, each with up to 20 backups. A capacity or an area's volume is at most 10,000,000 calls, and a time is 1 to 86,400 seconds. A report on 200 swamped centers takes under a second if each dispatches for ten areas, and up to about a minute if each dispatches for all of them.

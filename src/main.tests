@@ -149,6 +149,19 @@ test "only planners hand out tokens, and one ends when it's replaced or its acco
   })
 }
 
+test "a token outlasts the planner who issued it, until it's replaced" {
+  with_server(() => {
+    pat = add_planner("pat")
+    id = pat.post("/accounts", `{"name":"Sam","role":"planner"}`).int_at("id")
+    sam = with_token("sam", pat.post("/accounts/{id}/token", "").text_at("token"))
+
+    expect admin().delete("/accounts/1").status() == 204
+    expect pat.get("/accounts").status() == 401 and sam.get("/accounts").status() == 200
+    expect admin().post("/accounts/{id}/token", "").status() == 201
+    expect sam.get("/accounts").status() == 401
+  })
+}
+
 // Sends a request whose body is still arriving when another request has been answered.
 fn overtaken(slow: Call, quick: Call) -> Reply {
   replies = tasks.map_index(2, i => {
