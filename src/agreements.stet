@@ -119,7 +119,12 @@ pub fn best(scenario: Scenario) -> Agreement? {
     for backup, rerouted in rerouted_by_backup(scenario.centers, routes, center) {
       invariant is_best_so_far(scenario, chosen, least_harm, center, backup)
 
-      for place in Place.all {
+      for done, place in Place.all {
+        invariant is_best_so_far(scenario, chosen, least_harm, center, backup)
+        invariant every tried in Place.all[..done] {
+          Agreement { center, backup, place: tried }.is_no_better(scenario, least_harm)
+        }
+
         agreement = Agreement { center, backup, place }
         if rerouted.is_empty() {
           proof changes_nothing(scenario, agreement)
@@ -189,6 +194,7 @@ fn harm_after(
 ) -> (Int, Int) {
   proved require routing.are_sound(scenario.centers, routes)
     and routes == routing.planned_routes(scenario)
+  proved require is_new_to(scenario.centers, agreement.center, agreement.backup)
   proved require every area, route in routes {
     if may_reroute(scenario.centers, area, route, agreement.center, agreement.backup) {
       rerouted.has(area)

@@ -27,15 +27,17 @@ spec fn is_best_so_far(
     and every tried in 0..size {
       every added in 0..size {
         if tried < center or (tried == center and added < backup) {
-          Agreement { center: tried, backup: added, place: :first }.leaves_at_least(
-            scenario, harm.0,
-          )
-            and Agreement { center: tried, backup: added, place: :last }.leaves_at_least(
-              scenario, harm.0,
+          Agreement { center: tried, backup: added, place: :first }.is_no_better(scenario, harm)
+            and Agreement { center: tried, backup: added, place: :last }.is_no_better(
+              scenario, harm,
             )
         }
       }
     }
+}
+
+spec fn Agreement.is_no_better(self, scenario: Scenario, harm: (Int, Bool, Int)) -> Bool {
+  @leaves_at_least(scenario, harm.0)
 }
 
 spec fn is_new_to(centers: [Center], center: Int, backup: Size) -> Bool {
@@ -102,10 +104,10 @@ proof fn changes_nothing(scenario: Scenario, agreement: Agreement) {
     )
   }
 
-  claim agreement.leaves(scenario, unanswered_in(scenario))
+  claim agreement.leaves_at_least(scenario, unanswered_in(scenario))
 
   prove every changed: Scenario {
-    if agreement.is_all_that_differs(scenario, changed) {
+    if agreement.can_be_made(scenario) and agreement.is_all_that_differs(scenario, changed) {
       unanswered_in(changed) == unanswered_in(scenario)
     }
   } by {
@@ -129,6 +131,7 @@ proof fn changes_nothing(scenario: Scenario, agreement: Agreement) {
 
 proof fn keeps_its_route(scenario: Scenario, changed: Scenario, agreement: Agreement, area: Size) {
   require agreement.is_all_that_differs(scenario, changed)
+    and is_new_to(scenario.centers, agreement.center, agreement.backup)
     and rounds.has_excess(scenario.centers, area)
   require routing.is_sound(scenario.centers, area, routing.planned_route(scenario, area))
   claim may_reroute(
@@ -167,6 +170,7 @@ proof fn follows_the_same_lists(
   count: Int,
 ) {
   require agreement.is_all_that_differs(scenario, changed)
+    and is_new_to(scenario.centers, agreement.center, agreement.backup)
     and rounds.has_excess(scenario.centers, area)
   require routing.is_sound(scenario.centers, area, routing.planned_route(scenario, area))
   require not may_reroute(
@@ -192,31 +196,46 @@ proof fn follows_the_same_lists(
 
   if route[count - 1] == agreement.center {
     prove route.find(agreement.center) == count - 1
-    after = routing.after_lists(centers, area, count)
     if routing.can_dispatch(centers, agreement.backup, area) {
-      prove is_met_by(centers, area, route, count - 1, agreement.backup)
-      routing.only_grows(centers, area, 0, count)
-      prove every earlier in 0..count {
+      prove is_met_by(centers, area, route, count - 2, agreement.backup)
+      routing.only_grows(centers, area, 0, count - 1)
+      prove every earlier in 0..count - 1 {
         every named in routing.backups_of(centers, route[earlier]) {
-          if routing.can_dispatch(centers, named, area) { after.has(named) }
+          if routing.can_dispatch(centers, named, area) { before.has(named) }
         }
       } by {
         routing.only_grows(centers, area, earlier, centers.size)
-        routing.only_grows(centers, area, earlier + 1, count)
+        routing.only_grows(centers, area, earlier + 1, count - 1)
         prove routing.after_lists(centers, area, earlier).get(earlier) == route[earlier]
       }
 
-      prove after.has(agreement.backup)
+      prove before.has(agreement.backup)
     }
 
-    prove routing.backups_of(changed.centers, agreement.center)[..list.size] == list
-    prove routing.with_list(
-      changed.centers,
-      area,
-      before,
-      routing.backups_of(changed.centers, agreement.center),
-    ) == after
+    is_skipped_in_either_place(changed.centers, agreement, area, before, list)
+    prove routing.backups_of(changed.centers, agreement.center) == agreement.list_after(list)
   }
+}
+
+proof fn is_skipped_in_either_place(
+  centers: [Center],
+  agreement: Agreement,
+  area: Size,
+  route: [Size],
+  list: [Size],
+) {
+  require route.has(agreement.backup) or not routing.can_dispatch(centers, agreement.backup, area)
+  claim routing.with_list(centers, area, route, agreement.list_after(list))
+    == routing.with_list(centers, area, route, list)
+
+  longer = agreement.list_after(list)
+  if agreement.place is :last or list.is_empty() {
+    prove longer[..list.size] == list
+    return
+  }
+
+  is_skipped_in_either_place(centers, agreement, area, route, list[..list.size - 1])
+  prove longer[..list.size] == agreement.list_after(list[..list.size - 1])
 }
 
 proof fn adds_the_same_backups(
