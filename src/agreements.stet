@@ -87,6 +87,11 @@ pub spec fn Agreement.leaves_at_least(self, scenario: Scenario, calls: Int) -> B
   }
 }
 
+// If it goes first, and leaves this many calls unanswered, any that goes last would leave more.
+pub spec fn Agreement.only_goes_first_to_save_more(self, scenario: Scenario, calls: Int) -> Bool {
+  @place is :last or none_placed_leaves_fewer(scenario, :last, calls + 1)
+}
+
 // ## The search
 
 // The agreement that leaves the fewest calls unanswered, or none if no agreement saves a call. Of
@@ -100,6 +105,7 @@ pub fn best(scenario: Scenario) -> Agreement? {
     if result is some(chosen) and chosen.is_all_that_differs(scenario, changed) {
       unanswered_in(changed) < unanswered_in(scenario)
         and none_leaves_fewer(scenario, unanswered_in(changed))
+        and chosen.only_goes_first_to_save_more(scenario, unanswered_in(changed))
     }
   }
 

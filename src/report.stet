@@ -267,6 +267,7 @@ fn advise(scenario: Scenario, codes: [Text], before: Outcome) -> Advice? {
     if agreement.is_all_that_differs(scenario, other) { other == changed }
   }
 
+  proof agreements.goes_last_on_an_empty_list(scenario, agreement, changed)
   prove after.unanswered == agreements.unanswered_by_area(changed)
   prove lists_the_changes(advice.areas, before.unanswered, after.unanswered, codes)
   advice

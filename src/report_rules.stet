@@ -104,7 +104,7 @@ spec fn is_best_advice(advice: Advice?, scenario: Scenario, codes: [Text]) -> Bo
 }
 
 // The advice names this agreement, which can be made. It says just what that would change, and no
-// other would save more.
+// other would save more. It only displaces a first choice if that saves more calls.
 spec fn Advice.is_about(
   self,
   agreement: agreements.Agreement,
@@ -119,6 +119,8 @@ spec fn Advice.is_about(
     and @backup_is_closed == scenario.centers[agreement.backup].is_closed
     and @calls_saved > 0
     and agreements.none_leaves_fewer(scenario, left)
+    and agreement.only_goes_first_to_save_more(scenario, left)
+    and (@place is :last or not scenario.centers[agreement.center].backups.is_empty())
     and every changed: Scenario {
       if agreement.is_all_that_differs(scenario, changed) {
         agreements.unanswered_in(changed) == left

@@ -21,6 +21,7 @@ spec fn is_best_so_far(
       and agreement.backup < size
       and agreement.leaves(scenario, harm.0)
       and harm.0 < unanswered_in(scenario)
+      and harm.1 == (agreement.place is :first)
   } else {
     harm.0 == unanswered_in(scenario) and not harm.1 and harm.2 == 0
   })
@@ -36,8 +37,9 @@ spec fn is_best_so_far(
     }
 }
 
+// If the best so far goes first, one that goes last mustn't even tie with it.
 spec fn Agreement.is_no_better(self, scenario: Scenario, harm: (Int, Bool, Int)) -> Bool {
-  @leaves_at_least(scenario, harm.0)
+  @leaves_at_least(scenario, if harm.1 and @place is :last { harm.0 + 1 } else { harm.0 })
 }
 
 spec fn is_new_to(centers: [Center], center: Int, backup: Size) -> Bool {
@@ -63,6 +65,18 @@ spec fn may_reroute(
   rounds.has_excess(centers, area)
     and routing.can_dispatch(centers, backup, area)
     and not is_met_by(centers, area, route, round, backup)
+}
+
+// On an empty list the two places give the same plan, so they tie.
+pub proof fn goes_last_on_an_empty_list(scenario: Scenario, chosen: Agreement, changed: Scenario) {
+  require chosen.can_be_made(scenario) and chosen.is_all_that_differs(scenario, changed)
+  require chosen.only_goes_first_to_save_more(scenario, unanswered_in(changed))
+  claim chosen.place is :last or not scenario.centers[chosen.center].backups.is_empty()
+
+  if chosen.place is :last or not scenario.centers[chosen.center].backups.is_empty() { return }
+  last = Agreement { ..chosen, place: :last }
+  prove last.leaves_at_least(scenario, unanswered_in(changed) + 1)
+  prove last.can_be_made(scenario) and last.is_all_that_differs(scenario, changed)
 }
 
 // ## Giving up early
