@@ -139,6 +139,7 @@ pub fn full_route(centers: [Center], area: Size) -> List<Size> {
       if is_seen[center] and can_dispatch(centers, center, area) { route.has(center) }
     }
 
+    // Once every list has been followed, this is why no backup is left out.
     invariant every center in route[..next] {
       every backup in backups_of(centers, center) {
         if can_dispatch(centers, backup, area) { route.has(backup) }

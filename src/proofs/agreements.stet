@@ -72,11 +72,6 @@ pub proof fn goes_last_on_an_empty_list(scenario: Scenario, chosen: Agreement, c
   require chosen.can_be_made(scenario) and chosen.is_all_that_differs(scenario, changed)
   require chosen.only_goes_first_to_save_more(scenario, unanswered_in(changed))
   claim chosen.place is :last or not scenario.centers[chosen.center].backups.is_empty()
-
-  if chosen.place is :last or not scenario.centers[chosen.center].backups.is_empty() { return }
-  last = Agreement { ..chosen, place: :last }
-  prove last.leaves_at_least(scenario, unanswered_in(changed) + 1)
-  prove last.can_be_made(scenario) and last.is_all_that_differs(scenario, changed)
 }
 
 // ## Giving up early
@@ -242,14 +237,9 @@ proof fn is_skipped_in_either_place(
   claim routing.with_list(centers, area, route, agreement.list_after(list))
     == routing.with_list(centers, area, route, list)
 
-  longer = agreement.list_after(list)
-  if agreement.place is :last or list.is_empty() {
-    prove longer[..list.size] == list
-    return
-  }
+  if agreement.place is :last or list.is_empty() { return }
 
   is_skipped_in_either_place(centers, agreement, area, route, list[..list.size - 1])
-  prove longer[..list.size] == agreement.list_after(list[..list.size - 1])
 }
 
 proof fn adds_the_same_backups(
