@@ -27,7 +27,8 @@ Bay and Hill both count on Metro, and nobody has asked Upland.
 The report begins:
 
     {"storm": "gale", "centers_without_plans": [], "offered": 210, "answered": 150, "unanswered": 60,
-     "best_agreement": {"center": "metro", "backup": "upland", "calls_saved": 60, "areas": [
+     "best_agreement": {"center": "metro", "backup": "upland", "place": "last",
+       "backup_is_closed": false, "calls_saved": 60, "areas": [
        {"area": "bay", "unanswered_before": 45, "unanswered_after": 0},
        {"area": "hill", "unanswered_before": 15, "unanswered_after": 0}]},
      "shared_backups": [
@@ -38,6 +39,14 @@ Then `areas` follows each area's calls hop by hop, with how long they had rung, 
 ## How calls move
 
 Each center serves one area, which goes by the center's code. In round 0, every center answers its own area. In each later round, the calls that are left ring at one more center: first their own center's backups in order, then those backups' backups, and so on. They skip a center that they've tried, or that can't dispatch for their area. Each hop adds the `ring_seconds` of the center that didn't answer. If the storm has a `max_ring_seconds`, callers hang up rather than ring for longer.
+
+## The advice
+
+An agreement adds one backup to one center's list, and `place` says whether it goes `first` or `last`. The others keep their order, and nothing else in any plan changes. Only those two places are tried: the advice never puts a backup in the middle, moves one that's already listed or adds to a list of 20. So a null `best_agreement` means that no new first or last backup would save a call, and some other change still might.
+
+The best agreement saves the most calls in the whole region. Going first can push another backup past the ringing limit, or take desks from another area, and `calls_saved` and `areas` count those losses. Of agreements that save equally many, any that goes last beats any that goes first, so on an empty list it's `last`. After that, the least total ringing of answered calls wins, and then the first center and backup by code.
+
+The advice may name a center that the storm has closed, since calls go on to its backups. Then `backup_is_closed` is true.
 
 ## Routes
 
@@ -58,7 +67,7 @@ When a planner leaves, delete their account, and replace every token that they i
 
 Storms and accounts are listed in pages: pass a reply's `next` as `?after=`.
 
-A code has up to 40 lowercase letters, digits or hyphens. A region has up to 200 centers, each with up to 20 backups. A capacity or an area's volume is at most 10,000,000 calls, and a time is 1 to 86,400 seconds. A report on 200 swamped centers takes under a second if each dispatches for ten areas, and up to about a minute if each dispatches for all of them.
+A code has up to 40 lowercase letters, digits or hyphens. A region has up to 200 centers, each with up to 20 backups. A capacity or an area's volume is at most 10,000,000 calls, and a time is 1 to 86,400 seconds. A report on 200 swamped centers takes about a second if each dispatches for ten areas. If each dispatches for all of them, it takes one to two and a half minutes in the worst regions that were tried, so give your client and any proxy time for that. The service allows a report ten minutes.
 
 ## What's proved, and what's tested
 
@@ -68,7 +77,7 @@ These hold for any plans and storm on which the calculation finishes, and they'r
 - **Desks.** An open center answers as many of its own callers as its capacity allows, and never exceeds that capacity. A closed one answers nothing. Areas that ring together share a center's last desks in proportion, to within a call.
 - **Hops.** An area's calls never return to a center, and only go on to a named backup that can dispatch for the area. They try the backups in the order given above. Each hop adds the last center's ringing time, and none is past the storm's limit.
 - **Unanswered calls.** They have rung every backup that they could reach within the limit, each of those is full, and the report gives the true reason.
-- **The agreement.** It adds another center to a list that has room for it and doesn't name it yet. It saves exactly the calls that the report says, and the areas listed are those that it changes. No other backup, added to the end of any list that has room, would save more. If none is suggested, none of those would save a call.
+- **The agreement.** It adds another center to a list that has room for it and doesn't name it yet. In the place given, it saves exactly the calls that the report says, and the areas listed are those that it changes. No other new backup, added first or last to any list that has room, would save more. If none is suggested, none of those would save a call. It only goes first if that saves more than any that goes last, and never on an empty list. `backup_is_closed` is true just when that backup is closed.
 - **Plans and storms.** Once they're read from the database, each center gets its own capacity, ringing time, backups, areas, calls and closure.
 
 The order of the backups is defined in src/routing.stet, and the sharing of desks in src/rounds.stet. The code is proved to match those definitions, and "would save more" is measured by them. That they say what this page does is tested, against a separate model that follows one call at a time.
@@ -79,11 +88,14 @@ It's proved that someone who isn't a planner is only admitted to edit a plan if 
 A proof can't see what SQL does, so signing in, that lookup and the rows that a statement changes are only tested. One test finds every route, including any that's added later, and tries it as a manager. It fails if a planner's route lets them in, or if another center's plan or any account changes. It watches the tables that hold those today, so a new table needs a query there. Another ends the caller's token while a request to each route is still arriving, and expects a refusal.
 
 ### Only tested
-- Which agreement is suggested when several save as many calls. It's compared with the model on 3,000 regions of up to 6 centers, and with a replay of every agreement on 120 regions of up to 24.
+- Which agreement is suggested when several in the same place save as many calls. It's compared with the model on 3,000 regions of up to 6 centers, and with a replay of every agreement on 300 regions of up to 24.
+- That a plan which takes the advice is accepted. Generated regions take theirs through the routes, and the next report has to show exactly the saving.
 - The list of shared backups, which is compared with the model on regions of up to 16 centers.
 - Storing plans and storms, reading them back, `centers_without_plans` and the JSON. Generated regions of up to 8 centers are entered through the routes, and have to get the report that they would in memory.
 - That valid requests are accepted and bad ones refused, and that requests made at once don't mix.
-- That the calculation finishes, and how soon. A script runs the largest region through the built program.
+- That the calculation finishes, and how soon. A script runs the largest region through the built program. Its slowest storms take minutes, so they're in a script of their own, which you run by hand after `stet build`:
+
+      PROGRAM=tmp/main PORT=8080 URL=http://127.0.0.1:8080 DATA=$(mktemp -d) kit/bin/with-database slow/longest_search.py
 
 ### Checked at run time
 Inputs are checked as they arrive. Each report checks that no two centers have the same code, and that each backup is a center. Indexes and overflow are checked where they aren't proved safe.
