@@ -587,7 +587,8 @@ fn report_on_storm(
 fn outline(reply: Reply) -> Text {
   unanswered = "{reply.int_at("unanswered")} unanswered"
   advice = json.decode<Report>(reply.body).best_agreement else return "{unanswered}, no advice"
-  "{unanswered}, {advice.center} adds {advice.backup} {advice.place.name} to save {advice.calls_saved}"
+  agreement = "{advice.center} adds {advice.backup} {advice.place.name}"
+  "{unanswered}, {agreement} to save {advice.calls_saved}"
 }
 
 test "a backup is advised first if callers would hang up, and that works when it's taken" {
