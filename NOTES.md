@@ -12,6 +12,9 @@ None.
 6. If a center puts the suggested backup where the advice says, its plan is accepted, and exactly `calls_saved` fewer calls go unanswered. No backup that any center could add, first or last, would save more. If there's no advice, none would save a call.
 7. Nobody changes a center's plan except its own managers and the planners.
 8. Once a token is replaced or its account is deleted, no request starts work with it, even one that was already on its way.
+9. If the centers take a shortlist's steps in order, and stop after any of them, their plans are accepted and each storm's report shows exactly the unanswered calls promised.
+10. No step of a shortlist leaves any area worse off in any of its storms, or is between a pair that was ruled out.
+11. No allowed step would save more than the one chosen, and `no_step_helps` means that none would save a call. A shortlist is never cut short to save time.
 
 ## Other rules
 - A call tries its own center's whole list before its backups' lists.
@@ -23,11 +26,15 @@ None.
 - Areas that ring together share a center's last desks in proportion to their calls. Where a share isn't whole, the running total is rounded down in the order of the areas' codes. So of two equal areas, the later code gets an odd desk.
 - A call that would be answered after exactly `max_ring_seconds` is answered.
 - An agreement adds one backup to one center's list, first or last, and the others keep their order. Places in the middle aren't tried, and nor is moving a backup that the list already names. On an empty list, its `place` is `"last"`.
-- An agreement changes nothing else in any plan, so it doesn't let a backup dispatch for a new area.
-- A list has at most 20 backups, and a full one gets no advice, first or last.
+- A report's agreement changes nothing else in any plan, so it doesn't let a backup dispatch for a new area. A shortlist's step may.
+- A list has at most 20 backups, and a full one gets no new backup, first or last, from a report or a shortlist.
 - The best agreement saves the most calls in the region as a whole. It may push another backup past the ringing limit, or take desks from another area, and `calls_saved` and `areas` count those losses. If none saves a call, it's null.
 - Of agreements that save equally many, any that goes last beats any that goes first. After that, a tie goes to the least total ringing of answered calls, and then to the first center and backup by code.
 - The advice may name a closed center, for the sake of its backups, and `backup_is_closed` says whether it does.
+- A step that only adds dispatching may name a backup that isn't on the center's own list, if the area's calls skip it on another center's. It's still a step between the area's center and that backup, and that's the pair that rules it out.
+- A step may add a backup that doesn't dispatch for the center's own area, for the sake of other areas' calls that come through.
+- Ruling out a pair only stops steps between those two. The center's calls may still reach that backup through another's list.
+- A step may name a center that has no plan yet. Its figures take that center to keep no capacity and a 15-second ring.
 - A backup is listed as shared if calls from two or more other areas rang it in that storm. Those that turned away the most come first.
 - Until its plan is submitted, a center has no capacity and no backups, and rings for 15 seconds. Reports name such centers.
 - An area that a storm leaves out makes no calls.
