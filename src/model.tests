@@ -96,3 +96,53 @@ pub fn best_agreement(scenario: Scenario) -> Suggestion? {
   (change, goes_first, _, center, backup) = try helpful.min()
   Suggestion { center, backup, goes_first, calls_saved: -change }
 }
+
+// `place` is "first", "last", or "" if the list doesn't change.
+pub data Deal { center: Size, backup: Size, place: Text, new_dispatch: Bool }
+
+pub fn with_deal(take scenario: Scenario, deal: Deal) -> Scenario {
+  if deal.place == "first" { scenario.centers[deal.center].backups.insert(0, deal.backup) }
+  if deal.place == "last" { scenario.centers[deal.center].backups.push(deal.backup) }
+  if deal.new_dispatch {
+    scenario.centers[deal.backup].dispatches_for[deal.center] = true
+  }
+
+  scenario
+}
+
+// For each storm in turn, each area's unanswered calls.
+pub fn lost_calls(storms: [Scenario]) -> List<Int> {
+  storms.flat_map(storm => {
+    lost = follow_calls(storm).filter(call => call.fate is not :answered)
+    List.filled_by(storm.centers.size, area => Int(lost.count(call => call.area == area)))
+  })
+}
+
+// Tries every deal between every pair of centers, in every storm.
+pub fn best_deal(storms: [Scenario], ruled_out: [(Size, Size)]) -> Deal? {
+  plans = storms[0].centers
+  before = lost_calls(storms)
+  var helpful = List<((Int, Bool, Int, Int, Int, Int), Deal)>()
+  for center in 0..plans.size {
+    list = plans[center].backups
+    for backup in 0..plans.size {
+      if backup == center or ruled_out.has((center, backup)) { continue }
+      for order, place in ["", "last", "first"] {
+        if place != "" and (list.has(backup) or list.size == 20) { continue }
+        for new_dispatch in [false, true] {
+          if new_dispatch and plans[backup].dispatches_for[center] { continue }
+          deal = Deal { center, backup, place, new_dispatch }
+          changed = storms.map(storm => with_deal(storm, deal))
+          after = lost_calls(changed)
+          if after == before or any at in 0..after.size { after[at] > before[at] } { continue }
+
+          calls = changed.flat_map(storm => follow_calls(storm))
+          seconds = calls.sum(call => if call.fate is :answered { call.seconds } else { 0 })
+          helpful.push(((after.sum(), new_dispatch, order, seconds, center, backup), deal))
+        }
+      }
+    }
+  }
+
+  helpful.min_by(entry => entry.0).map(entry => entry.1)
+}

@@ -57,3 +57,34 @@ pub fn generated(seed: u64, most: Limits = Limits {}) -> Scenario {
 
   Scenario { centers, max_ring_seconds }
 }
+
+// One region's plans under several storms, and some pairs of a center and a backup to rule out.
+pub data Season { storms: List<Scenario>, ruled_out: List<(Size, Size)> }
+
+// From one season to the next, centers dispatch for anything from most areas to just their own.
+pub fn season(seed: u64, most: Limits = Limits {}) -> Season {
+  var rng = random.new(seed)
+  var storm = generated(rng.next(), most), ruled_out = List<(Size, Size)>()
+  size = storm.centers.size
+  scarcity = rng.below(4)
+  for own in 0..size {
+    for other in 0..size {
+      if other == own { continue }
+      if rng.below(3) < scarcity { storm.centers[own].dispatches_for[other] = false }
+      if rng.below(8) == 0 { ruled_out.push((own, other)) }
+    }
+  }
+
+  var storms: List<Scenario> = [storm]
+  for _ in 0..rng.below(5) {
+    for edit home in storm.centers {
+      home.offered = rng.below(most.offered + 1)
+      home.is_closed = rng.below(5) == 0
+    }
+
+    storm.max_ring_seconds = Seconds.of(rng.below(2) * (1 + rng.below(most.max_ring_seconds)))
+    storms.push(storm)
+  }
+
+  Season { storms, ruled_out }
+}

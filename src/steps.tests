@@ -1,0 +1,86 @@
+import ./model
+import ./samples { center }
+import ./scenario { Center }
+
+fn best_for(centers: List<Center>) -> Step? { best([Scenario { centers }], Set()) }
+
+test "a backup that the calls skip on another center's list only has to start dispatching" {
+  chosen = best_for([
+    center(offered: 5, backups: [1]),
+    center(backups: [2]),
+    center(capacity: 5, not_for: [0]),
+  ])
+  expect chosen == Step { center: 0, backup: 2, place: none, new_dispatch: true }
+}
+
+test "a center adds a backup that can't dispatch for it, for the areas that come through" {
+  chosen = best_for([
+    center(offered: 5, backups: [2]),
+    center(offered: 5, backups: [2]),
+    center(),
+    center(capacity: 10, not_for: [2]),
+  ])
+  expect chosen == Step { center: 2, backup: 3, place: :last, new_dispatch: false }
+}
+
+test "going first beats new dispatching on a tie, but not if that saves one more call" {
+  desks = each(5, 6)
+  centers: List<Center> = [
+    center(offered: 9, backups: [1, 2]),
+    center(capacity: desks, not_for: [0]),
+    center(),
+    center(capacity: 5),
+  ]
+  expect best([Scenario { centers, max_ring_seconds: 10 }], Set())
+    == if desks == 5 {
+      Step { center: 0, backup: 3, place: :first, new_dispatch: false }
+    } else {
+      Step { center: 0, backup: 1, place: none, new_dispatch: true }
+    }
+}
+
+test "no step is chosen at another area's expense, however many calls it would save" {
+  centers: List<Center> = [
+    center(offered: 1, backups: [2]),
+    center(offered: 900),
+    center(backups: [3]),
+    center(capacity: 900),
+  ]
+
+  // The second area's callers would hang up before they got there behind the first's.
+  storm = Scenario { centers, max_ring_seconds: 20 }
+  expect best([storm], Set()) is none and agreements.best(storm) is not none
+}
+
+test "a step never gives a backup an area other than the center's own" {
+  centers: List<Center> = [
+    center(offered: 5, backups: [1]),
+    center(),
+    center(capacity: 5, not_for: [0, 1]),
+  ]
+  expect best([Scenario { centers }], Set.of([Pair { center: 0, backup: 2 }])) is none
+}
+
+expect best_for([]) is none
+
+test "the step agrees with a model that follows each call, and tries every step" {
+  set_time_limit(120s)
+  var found = Map<Kind, Int>()
+  for seed in 0..2000 {
+    season = samples.season(u64(seed))
+    ruled_out = Set.of(season.ruled_out.map(((center, backup)) => Pair { center, backup }))
+    chosen = best(season.storms, ruled_out)
+    expect chosen.map(step => model.Deal {
+      center: step.center,
+      backup: step.backup,
+      place: step.place?.name else "",
+      new_dispatch: step.new_dispatch,
+    }) == model.best_deal(season.storms, season.ruled_out)
+
+    step = chosen else continue
+    found.increment(Kind { place: step.place, new_dispatch: step.new_dispatch })
+  }
+
+  // Each kind of step is among them.
+  expect found.size == 5 and found.all((_, count) => count >= 20)
+}
