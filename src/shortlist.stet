@@ -1,0 +1,100 @@
+// What a planner is told about several storms together: the steps to take, in order. Throughout,
+// `storms` has the same plans under each of the storms, and `codes` has each center's code.
+import json { Json }
+import ./agreements { Place }
+import ./overflow
+import ./routing
+import ./scenario { Scenario }
+import ./steps { Pair, Step }
+
+pub data Shortlist { steps: List<Advice>, storms: List<StormChange>, stopped_because: Reason }
+
+pub Shortlist is Json { writes_null = true }
+
+// What would change if this step were taken, after those before it.
+pub data Advice {
+  center: Text,
+  backup: Text,
+  place: Place?,
+  new_dispatch: Bool,
+  calls_saved: Int,
+  backup_closed_in: List<Text>,
+  areas: List<AreaChange>,
+}
+
+pub data AreaChange { storm: Text, area: Text, unanswered_before: Int, unanswered_after: Int }
+
+// Today, and after all the steps.
+pub data StormChange { storm: Text, unanswered_before: Int, unanswered_after: Int }
+
+pub type Reason = all_answered | max_steps | no_step_helps
+
+pub data Question {
+  storms: List<Scenario>,
+  storm_codes: List<Text>,
+  codes: List<Text>,
+  ruled_out: Set<Pair>,
+  max_steps: Size,
+}
+
+// Each step is the best one, given that those before it have been taken.
+pub fn of(question: Question) -> Shortlist {
+  var storms = copy question.storms, advised = List<Advice>()
+  while advised.size < question.max_steps and unanswered_in_all(storms) > 0 {
+    step = steps.best(storms, question.ruled_out) else break
+    var changed = copy storms
+    for edit storm in changed { step.take_in(edit storm) }
+    advised.push(question.describe(step, storms, changed))
+    storms = changed
+  }
+
+  stopped_because: Reason = if unanswered_in_all(storms) == 0 {
+    :all_answered
+  } else if advised.size == question.max_steps {
+    :max_steps
+  } else {
+    :no_step_helps
+  }
+
+  totals = List.filled_by(storms.size, at => StormChange {
+    storm: question.storm_codes[at],
+    unanswered_before: replay(question.storms[at]).sum(),
+    unanswered_after: replay(storms[at]).sum(),
+  })
+
+  Shortlist { steps: advised, storms: totals, stopped_because }
+}
+
+fn Question.describe(self, step: Step, before: [Scenario], after: [Scenario]) -> Advice {
+  var closed_in = List<Text>(), areas = List<AreaChange>()
+  for at, storm in @storm_codes {
+    if before[at].centers[step.backup].is_closed { closed_in.push(storm) }
+    (was, now) = (replay(before[at]), replay(after[at]))
+    changes = List.filled_by(@codes.size, area => AreaChange {
+      storm,
+      area: @codes[area],
+      unanswered_before: was[area],
+      unanswered_after: now[area],
+    })
+
+    areas.append(changes.filter(change => change.unanswered_after != change.unanswered_before))
+  }
+
+  Advice {
+    center: @codes[step.center],
+    backup: @codes[step.backup],
+    place: step.place,
+    new_dispatch: step.new_dispatch,
+    calls_saved: unanswered_in_all(before) - unanswered_in_all(after),
+    backup_closed_in: closed_in,
+    areas,
+  }
+}
+
+// Each area's unanswered calls. The figures come from the whole storm, as a report's do, and not
+// from the search.
+fn replay(storm: Scenario) -> List<Int> {
+  overflow.play(storm.centers, routing.routes(storm)).unanswered
+}
+
+fn unanswered_in_all(storms: [Scenario]) -> Int { storms.sum(storm => replay(storm).sum()) }
