@@ -214,7 +214,7 @@ test "no route serves a request whose token has ended since it began" {
       expect reply.status() == if is_allowed { 401 } else { 403 }
     }
 
-    expect id >= 14
+    expect id >= 15
   })
 }
 
@@ -255,7 +255,9 @@ fn set_up_centers(name: Str) -> Customer {
   }
 
   storm = json.object().put("name", name).object("calls", json.object().put(east, 20)).finish()
-  expect admin().put("/storms/{name}-storm", storm).status() == 204
+  season: List<Text> = ["{name}-storm", "{name}-squall"]
+  for code in season { expect admin().put("/storms/{code}", storm).status() == 204 }
+  expect ask(season, ruled_out: [(east, west)]).status() == 200
 
   Customer {
     people: managers,
@@ -575,12 +577,7 @@ fn report_on_storm(
   closed: [Text] = [],
   limit: Int? = 30,
 ) -> Reply {
-  storm = json.object()
-    .put("name", "Surge")
-    .put("calls", Map.of_pairs(calls))
-    .put("closed", closed)
-    .put("max_ring_seconds", limit)
-  expect admin().put("/storms/surge", storm.finish()).status() == 204
+  pose("surge", calls, closed, limit)
   admin().get("/storms/surge/report")
 }
 
@@ -707,5 +704,112 @@ test "advice that's taken is accepted, and saves exactly the calls that it says"
     }
 
     expect places.has("first") and places.has("last")
+  })
+}
+
+// ## Shortlists
+
+fn pose(code: Str, calls: [(Text, Int)], closed: [Text] = [], limit: Int? = none) {
+  storm = json.object()
+    .put("name", code)
+    .put("calls", Map.of_pairs(calls))
+    .put("closed", closed)
+    .put("max_ring_seconds", limit)
+  expect admin().put("/storms/{code}", storm.finish()).status() == 204
+}
+
+// Coast and Hill are swamped, and the centers with desks to spare dispatch for neither.
+fn set_up_season(limit: Int? = none) {
+  add_centers(["coast"])
+  set_plan("metro", 30, [], ["coast"])
+  set_plan("coast", 10, ["metro"])
+  set_plan("hill", 10)
+  set_plan("upland", 50)
+  set_plan("west", 25)
+  pose("gale", [("coast", 60), ("metro", 30), ("hill", 30)], limit: limit)
+}
+
+fn ask(storms: [Text] = ["gale"], max_steps: Int = 5, ruled_out: [(Text, Text)] = []) -> Reply {
+  pairs =
+    ruled_out.map(((center, backup)) => Map.of_pairs([("center", center), ("backup", backup)]))
+  body = json.object().put("storms", storms).put("max_steps", max_steps).put("ruled_out", pairs)
+  admin().post("/shortlist", body.finish())
+}
+
+const two_steps: Text = `{"steps":[`
+  + `{"center":"coast","backup":"upland","place":"last","new_dispatch":true,"calls_saved":50,`
+  + `"backup_closed_in":[],`
+  + `"areas":[{"storm":"gale","area":"coast","unanswered_before":50,"unanswered_after":0}]},`
+  + `{"center":"hill","backup":"west","place":"last","new_dispatch":true,"calls_saved":20,`
+  + `"backup_closed_in":[],`
+  + `"areas":[{"storm":"gale","area":"hill","unanswered_before":20,"unanswered_after":0}]}],`
+  + `"storms":[{"storm":"gale","unanswered_before":70,"unanswered_after":0}],`
+  + `"stopped_because":"all_answered","centers_without_plans":[]}`
+
+test "a shortlist helps where a report has no advice, changes nothing, and works when it's taken" {
+  with_server(() => {
+    set_up_season()
+    (report, plans) = (admin().get("/storms/gale/report"), admin().get("/centers"))
+    expect outline(report) == "70 unanswered, no advice"
+
+    reply = add_planner("pat").post("/shortlist", `{"storms": ["gale"], "max_steps": 5}`)
+    expect reply.status() == 200 and reply.body == two_steps
+    expect admin().get("/storms/gale/report").body == report.body
+    expect admin().get("/centers").body == plans.body
+
+    expect submit(add_manager("coast"), "coast", 10, ["metro", "upland"], [], 20).status() == 204
+    expect submit(add_manager("upland"), "upland", 50, [], ["coast"], 20).status() == 204
+    expect admin().get("/storms/gale/report").int_at("unanswered") == 20
+
+    set_plan("hill", 10, ["west"])
+    set_plan("west", 25, [], ["hill"])
+    expect admin().get("/storms/gale/report").int_at("unanswered") == 0
+    expect ask().body
+      == `{"steps":[],"storms":[{"storm":"gale","unanswered_before":0,"unanswered_after":0}],`
+        + `"stopped_because":"all_answered","centers_without_plans":[]}`
+  })
+}
+
+test "a shortlist needs a planner, and a bad request is told which field is wrong" {
+  with_server(() => {
+    set_up_season()
+    body = `{"storms":["gale"],"max_steps":5}`
+    expect add_manager("coast").post("/shortlist", body).status() == 403
+    expect anonymous().post("/shortlist", body).status() == 401
+
+    for (reply, field) in [
+      (ask([]), "storms"),
+      (ask(["a", "b", "c", "d", "e", "f"]), "storms"),
+      (ask(["Gale"]), "storms[0]"),
+      (ask(max_steps: 0), "max_steps"),
+      (ask(max_steps: 11), "max_steps"),
+      (ask(ruled_out: List.filled(201, ("coast", "hill"))), "ruled_out"),
+      (admin().post("/shortlist", `{"storms":["gale"]}`), "max_steps"),
+      (admin().post("/shortlist", `{"max_steps":5}`), "storms"),
+      (admin().post("/shortlist", body.replace("}", `,"rule_out":[]}`)), "rule_out"),
+      (
+        admin().post("/shortlist", body.replace("}", `,"ruled_out":[{"center":"hill"}]}`)),
+        "ruled_out[0].backup",
+      ),
+    ] {
+      expect reply.status() == 400 and reply.text_at("field") == field
+    }
+
+    for (reply, field, code) in [
+      (ask(["gale", "gale"]), "storms[1]", "listed_twice"),
+      (ask(["nope"]), "storms[0]", "unknown_storm"),
+      (ask(ruled_out: [("nope", "hill")]), "ruled_out[0].center", "unknown_center"),
+      (
+        ask(ruled_out: [("west", "hill"), ("hill", "nope")]),
+        "ruled_out[1].backup",
+        "unknown_center",
+      ),
+      (ask(ruled_out: [("coast", "coast")]), "ruled_out[0].backup", "own_backup"),
+    ] {
+      expect reply.status() == 400
+      expect reply.text_at("field") == field and reply.text_at("code") == code
+    }
+
+    expect ask(max_steps: 10, ruled_out: List.filled(200, ("coast", "hill"))).body == two_steps
   })
 }

@@ -1,22 +1,29 @@
-// Runs a stored storm against the plans as they stand.
+// Runs stored storms against the plans as they stand.
+import error
 import format { Flat }
 import json { Json }
 import server/db
 import server/http
 import server/verbs { Verbs }
 import ./access { Bearer, Planner }
+import ./centers { Roster }
 import ./names { Code }
 import ./plans { Plan }
 import ./report { Report }
 import ./scenario { Center, Scenario }
+import ./shortlist { Question, Shortlist }
+import ./steps { Pair }
 import ./storms { Storm }
 
 pub fn add_routes(edit router: http.Router<Bearer>) {
   // A large and tangled region has tens of thousands of agreements to try, each in two places.
   router.with(http.Options { time_limit: 10m }, group => {
     group.read("GET /storms/:code/report", run_storm)
+    group.read("POST /shortlist", make_shortlist)
   })
 }
+
+// ## Reports
 
 data Run is Json { storm: Text, centers_without_plans: List<Text>, report: Flat<Report> }
 
@@ -26,7 +33,7 @@ fn run_storm(planner: Planner, request: http.Request, code: Code) -> Run {
     db.snapshot(tx => (storms.load(planner, edit tx, code), plans.load_all(edit tx)))
   Run {
     storm: code,
-    centers_without_plans: region.filter(plan => plan.submitted_at is none).map(plan => plan.code),
+    centers_without_plans: without_plans(region),
     report: Flat(request.compute(() => report_on(region, storm))),
   }
 }
@@ -67,6 +74,64 @@ spec fn is_allowed_by(region: [Plan], area: report.Area, round: Int) -> Bool {
     and (any plan in region {
       plan.code == last.center and hop.ring_seconds == last.ring_seconds + plan.ring_seconds
     })
+}
+
+// ## Shortlists
+
+type StormList = List<Code> where 1 <= it.size <= 5
+type StepCount = Int where 1 <= it <= 10
+type PairList = List<NamedPair> where it.size <= 200
+
+data NamedPair { center: Code, backup: Code }
+data Wanted is Json { storms: StormList, max_steps: StepCount, ruled_out: PairList = [] }
+data Answer is Json { shortlist: Flat<Shortlist>, centers_without_plans: List<Text> }
+
+fn make_shortlist(planner: Planner, request: http.Request, wanted: Wanted) -> Answer {
+  (season, region) = db.snapshot(tx => {
+    season = storms.load_list(planner, edit tx, "storms", wanted.storms)
+    check_pairs(centers.roster(edit tx), wanted.ruled_out)
+    (season, plans.load_all(edit tx))
+  })
+
+  Answer {
+    shortlist: Flat(request.compute(() => shortlist.of(question_of(region, season, wanted)))),
+    centers_without_plans: without_plans(region),
+  }
+}
+
+fn check_pairs(roster: Roster, ruled_out: [NamedPair]) {
+  for at, pair in ruled_out {
+    roster.check("ruled_out[{at}].center", pair.center)
+    roster.check("ruled_out[{at}].backup", pair.backup)
+    if pair.backup == pair.center {
+      fail error.with_field(
+        error.bad_request("can't be its own backup", code: "own_backup"),
+        "ruled_out[{at}].backup",
+      )
+    }
+  }
+}
+
+fn question_of(region: [Plan], season: [Storm], wanted: Wanted) -> Question {
+  codes = region.map(plan => plan.code)
+  ruled_out = wanted.ruled_out.map(pair => Pair {
+    center: codes.find(pair.center) else panic("the pairs were checked"),
+    backup: codes.find(pair.backup) else panic("the pairs were checked"),
+  })
+
+  Question {
+    storms: season.map(storm => scenario_of(region, codes, storm)),
+    storm_codes: wanted.storms.map(code => Text(code)),
+    codes,
+    ruled_out: Set.of(ruled_out),
+    max_steps: wanted.max_steps,
+  }
+}
+
+// ## From stored rows to scenarios
+
+fn without_plans(region: [Plan]) -> List<Text> {
+  region.filter(plan => plan.submitted_at is none).map(plan => plan.code)
 }
 
 spec fn stands_for(center: Center, plan: Plan, region: [Plan], storm: Storm) -> Bool {

@@ -34,8 +34,29 @@ fn list_storms(planner: Planner, paging: owned.Wanted<100>) -> Page<Heading> {
 }
 
 pub fn load(planner: Planner, edit tx: Tx, code: Code) -> Storm {
-  heading =
-    error.found(tx.one<Heading>("select * from {access.storms(planner)} where code = {code}"))
+  error.found(find(planner, edit tx, code))
+}
+
+// Fails with 400, naming the request's field, unless each code is a different storm's.
+pub fn load_list(planner: Planner, edit tx: Tx, field: Str, codes: [Code]) -> List<Storm> {
+  var storms = List<Storm>()
+  for at, code in codes {
+    item = "{field}[{at}]"
+    if codes[..at].has(code) {
+      fail error.with_field(error.bad_request("is listed twice", code: "listed_twice"), item)
+    }
+
+    storm = find(planner, edit tx, code)
+      else fail error.with_field(error.bad_request("isn't a storm", code: "unknown_storm"), item)
+
+    storms.push(storm)
+  }
+
+  storms
+}
+
+fn find(planner: Planner, edit tx: Tx, code: Code) -> Storm? {
+  heading = try tx.one<Heading>("select * from {access.storms(planner)} where code = {code}")
   impacts =
     tx.all<Impact>("select * from {access.impacts(planner)} where storm = {code} order by center")
   Storm {
