@@ -13,6 +13,7 @@ import server/test_db
 import ./report { Report }
 import ./samples
 import ./scenario { Center, Scenario }
+import ./shortlist { Shortlist }
 
 with scenarios
 
@@ -811,5 +812,204 @@ test "a shortlist needs a planner, and a bad request is told which field is wron
     }
 
     expect ask(max_steps: 10, ruled_out: List.filled(200, ("coast", "hill"))).body == two_steps
+  })
+}
+
+// A line for each step, and then how the list ends.
+fn outline_steps(reply: Reply) -> List<Text> {
+  found = json.decode<Shortlist>(reply.body)
+  lines = found.steps.map(step => {
+    change = (step.place?.name else "unmoved")
+      + if step.new_dispatch { " and dispatching" } else { "" }
+    "{step.center} to {step.backup}, {change}, saves {step.calls_saved}"
+  })
+
+  left = found.storms.sum(storm => storm.unanswered_after)
+  lines + ["{left} left, {found.stopped_because.name}"]
+}
+
+test "a shortlist stops at max_steps, unless those steps answer every call" {
+  with_server(() => {
+    set_up_season()
+    expect ask(max_steps: 2).body == two_steps
+    expect outline_steps(ask(max_steps: 1))
+      == ["coast to upland, last and dispatching, saves 50", "20 left, max_steps"]
+  })
+}
+
+test "a step goes first if callers would hang up" {
+  with_server(() => {
+    set_up_season(limit: 30)
+    expect outline_steps(ask(max_steps: 1))
+      == ["coast to upland, first and dispatching, saves 50", "20 left, max_steps"]
+  })
+}
+
+test "a pair is ruled out in one direction only" {
+  with_server(() => {
+    set_up_season()
+    expect outline_steps(ask(ruled_out: [("coast", "upland")])) == [
+      "coast to west, last and dispatching, saves 25",
+      "hill to upland, last and dispatching, saves 20",
+      "25 left, no_step_helps",
+    ]
+    expect ask(ruled_out: [("upland", "coast")]).body == two_steps
+  })
+}
+
+test "a backup that the calls skip only has to start dispatching, even on a full list" {
+  relays = List.filled_by(each(0, 18), rank => "relay-{rank}")
+  with_server(() => {
+    set_up_season()
+    for code in relays { set_plan(code, 0) }
+    var backups: List<Text> = ["metro", "upland"]
+    backups.extend(relays)
+    set_plan("coast", 10, backups)
+
+    reply = ask()
+    expect outline_steps(reply)[0] == "coast to upland, unmoved and dispatching, saves 50"
+    expect reply.json_at("steps.0.place") == "null"
+  })
+}
+
+test "a step without new dispatching wins a tie" {
+  with_server(() => {
+    set_up_season()
+    set_plan("coast", 10, ["metro", "upland"])
+    set_plan("west", 50, [], ["coast"])
+    expect outline_steps(ask())[0] == "coast to west, last, saves 50"
+  })
+}
+
+test "a shortlist adds up the storms, and keeps them in the order asked" {
+  with_server(() => {
+    for (code, capacity) in [("coast", 10), ("east", 50), ("west", 50), ("inland", 30)] {
+      set_plan(code, capacity)
+    }
+
+    pose("gale", [("coast", 60)], closed: ["east"])
+    pose("flood", [("coast", 60)], closed: ["west"])
+    reply = ask(["gale", "flood"])
+    expect outline_steps(reply) == [
+      "coast to inland, last and dispatching, saves 60",
+      "coast to east, last and dispatching, saves 20",
+      "coast to west, last and dispatching, saves 20",
+      "0 left, all_answered",
+    ]
+
+    found = json.decode<Shortlist>(reply.body)
+    expect found.steps.map(step => step.backup_closed_in) == [[], ["gale"], ["flood"]]
+    expect reply.json_at("steps.0.areas")
+      == `[{"storm":"gale","area":"coast","unanswered_before":50,"unanswered_after":20},`
+        + `{"storm":"flood","area":"coast","unanswered_before":50,"unanswered_after":20}]`
+    expect reply.json_at("steps.1.areas")
+      == `[{"storm":"flood","area":"coast","unanswered_before":20,"unanswered_after":0}]`
+    expect reply.json_at("steps.2.areas")
+      == `[{"storm":"gale","area":"coast","unanswered_before":20,"unanswered_after":0}]`
+  })
+}
+
+test "a step isn't advised if it would take another area's desks in any of the storms" {
+  with_server(() => {
+    set_plan("coast", 0)
+    add_centers(["hill"])
+    set_plan("upland", 50, [], ["hill"])
+    set_plan("hill", 0, ["upland"])
+    pose("gale", [("coast", 50)])
+    pose("flood", [("coast", 10), ("hill", 50)])
+    expect outline_steps(ask(["gale"]))
+      == ["coast to upland, last and dispatching, saves 50", "0 left, all_answered"]
+
+    reply = ask(["gale", "flood"])
+    expect outline_steps(reply) == ["60 left, no_step_helps"]
+    expect reply.json_at("storms")
+      == `[{"storm":"gale","unanswered_before":50,"unanswered_after":50},`
+        + `{"storm":"flood","unanswered_before":10,"unanswered_after":10}]`
+  })
+}
+
+test "a shortlist needs no centers, and names those without plans" {
+  with_server(() => {
+    pose("gale", [])
+    expect outline_steps(ask()) == ["0 left, all_answered"]
+
+    add_centers(["lake", "bay"])
+    set_plan("upland", 50)
+    pose("gale", [("bay", 5)])
+    reply = ask()
+    expect outline_steps(reply)[0] == "bay to upland, last and dispatching, saves 5"
+    expect reply.json_at("centers_without_plans") == `["bay","lake"]`
+  })
+}
+
+// Submits the two plans that a step is about, as they're stored but for the step.
+fn take_step(step: shortlist.Advice) {
+  for code in [step.center, step.backup] {
+    var plan = json.decode<plans.Plan>(admin().get("/centers/{code}").body)
+    if code == step.center and step.place is some(place) {
+      plan.backups.insert(if place is :first { 0 } else { plan.backups.size }, step.backup)
+    }
+
+    if code == step.backup and step.new_dispatch { plan.dispatches_for.push(step.center) }
+    reply =
+      submit(admin(), code, plan.capacity, plan.backups, plan.dispatches_for, plan.ring_seconds)
+    expect reply.status() == 204
+  }
+}
+
+// By storm and area.
+fn reported_unanswered(storms: [Text]) -> Map<(Text, Text), Int> {
+  Map.of_pairs(storms.flat_map(storm => {
+    areas = json.decode<Report>(admin().get("/storms/{storm}/report").body).areas
+    areas.map(area => ((storm, area.area), area.unanswered))
+  }))
+}
+
+test "steps that are taken in order are accepted, and after each the reports are as promised" {
+  set_time_limit(120s)
+  with_server(() => {
+    codes = awkward_codes[..6]
+    add_centers(codes.map(code => code[..]))
+    var rng = random.new(0), kinds = Set<(Text, Bool)>()
+    for seed in 0..200 {
+      season = samples.season(u64(seed))
+      if season.storms[0].centers.size != codes.size { continue }
+      for at, center in season.storms[0].centers {
+        plan = plan_json(center, codes, edit rng)
+        expect admin().put("/centers/{codes[at]}/plan", plan).status() == 204
+      }
+
+      storms = List.filled_by(season.storms.size, at => "storm-{9 - at}")
+      for at, storm in season.storms {
+        body = storm_json(storm, codes, List.filled_by(codes.size, area => area))
+        expect admin().put("/storms/{storms[at]}", body).status() == 204
+      }
+
+      ruled_out = season.ruled_out.map(((center, backup)) => (codes[center], codes[backup]))
+      found = json.decode<Shortlist>(ask(storms, 10, ruled_out).body)
+      today = reported_unanswered(storms)
+      var promised = copy today
+      for step in found.steps {
+        expect not ruled_out.has((step.center, step.backup))
+        for change in step.areas {
+          key = (change.storm, change.area)
+          expect promised.get(key) == change.unanswered_before
+          expect change.unanswered_after < change.unanswered_before
+          promised[key] = change.unanswered_after
+        }
+
+        take_step(step)
+        expect reported_unanswered(storms) == promised
+        kinds.add((step.place?.name else "", step.new_dispatch))
+      }
+
+      expect found.storms == storms.map(storm => shortlist.StormChange {
+        storm,
+        unanswered_before: codes.sum(area => today[(storm, area)]),
+        unanswered_after: codes.sum(area => promised[(storm, area)]),
+      })
+    }
+
+    expect kinds.size == 5
   })
 }

@@ -9,7 +9,7 @@ import ./steps { Pair, Step }
 
 pub data Shortlist { steps: List<Advice>, storms: List<StormChange>, stopped_because: Reason }
 
-pub Shortlist is Json { writes_null = true }
+pub Shortlist is Json
 
 // What would change if this step were taken, after those before it.
 pub data Advice {
@@ -21,6 +21,8 @@ pub data Advice {
   backup_closed_in: List<Text>,
   areas: List<AreaChange>,
 }
+
+pub Advice is Json { writes_null = true }
 
 pub data AreaChange { storm: Text, area: Text, unanswered_before: Int, unanswered_after: Int }
 
