@@ -150,7 +150,11 @@ pub fn best(scenario: Scenario) -> Agreement? {
 // For each backup that `center` could add, the areas whose excess calls would reach it sooner. In
 // either place, it makes no difference to an area that never gets to this list, or has already met
 // that backup. One that's on this list can't be added, so it has no areas.
-fn rerouted_by_backup(centers: [Center], routes: [List<Size>], center: Size) -> List<List<Size>> {
+pub fn rerouted_by_backup(
+  centers: [Center],
+  routes: [List<Size>],
+  center: Size,
+) -> List<List<Size>> {
   proved require routing.are_sound(centers, routes)
   claim result.size == centers.size
   claim every backup, areas in result { areas.is_empty() or is_new_to(centers, center, backup) }

@@ -58,6 +58,12 @@ def at_random(rng, code, others, count):
     return rng.sample(others, count)
 
 
+def hubs_then_ring(_rng, code, others, count):
+    """Calls meet only one new center on each long list, so most agreements reroute most areas."""
+    hubs, ring = others[: count - 1], others[count - 1 :]
+    return hubs + [next((other for other in ring if other > code), ring[0])]
+
+
 def run_storm(areas_per_center, backups, max_ring_seconds=None, choose=at_random):
     """Every center is swamped except the last, which is idle and which nobody names."""
     *swamped, idle = CODES
@@ -92,15 +98,21 @@ def run_storm(areas_per_center, backups, max_ring_seconds=None, choose=at_random
 
 
 @contextlib.contextmanager
-def largest_region():
+def running_server():
     server = subprocess.Popen([os.environ["PROGRAM"]], env=os.environ | {"ADMIN_TOKEN": TOKEN})
     try:
         wait_for_server()
-        add_centers()
         yield
     finally:
         server.terminate()
         server.wait()
+
+
+@contextlib.contextmanager
+def largest_region():
+    with running_server():
+        add_centers()
+        yield
 
 
 def main():
