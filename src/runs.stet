@@ -2,6 +2,7 @@
 import error
 import format { Flat }
 import json { Json }
+import tasks
 import server/db
 import server/http
 import server/verbs { Verbs }
@@ -93,10 +94,23 @@ fn make_shortlist(planner: Planner, request: http.Request, wanted: Wanted) -> An
     (season, plans.load_all(edit tx))
   })
 
-  Answer {
-    shortlist: Flat(request.compute(() => shortlist.of(question_of(region, season, wanted)))),
-    centers_without_plans: without_plans(region),
-  }
+  found = in_time(() => request.compute(() => shortlist.of(question_of(region, season, wanted))))
+  Answer { shortlist: Flat(found), centers_without_plans: without_plans(region) }
+}
+
+// This is under the route's own limit, whose error wouldn't say what to do.
+const max_search_time = 5m
+
+// A search that's stopped gives nothing, so a list is never cut short.
+fn in_time(search: fn() -> Shortlist fails error.Error) -> Shortlist {
+  tasks.limit_waits(max_search_time, () => search() catch e {
+    if tasks.cancel_reason() != :timed_out { fail e }
+    fail error.new(
+      422,
+      "that took too long, so ask for fewer storms or steps",
+      code: "ask_for_less",
+    )
+  })
 }
 
 fn check_pairs(roster: Roster, ruled_out: [NamedPair]) {
