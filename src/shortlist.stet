@@ -44,8 +44,7 @@ pub fn of(question: Question) -> Shortlist {
   var storms = copy question.storms, advised = List<Advice>()
   while advised.size < question.max_steps and unanswered_in_all(storms) > 0 {
     step = steps.best(storms, question.ruled_out) else break
-    var changed = copy storms
-    for edit storm in changed { step.take_in(edit storm) }
+    changed = storms.map(storm => step.taken_in(storm))
     advised.push(question.describe(step, storms, changed))
     storms = changed
   }

@@ -1,9 +1,12 @@
 // Finds the one step that would help most over several storms, at no area's expense. Throughout,
 // `storms` has the same plans under each of the storms.
-import ./agreements { Agreement, Place }
+part proofs/steps
+
+import ./agreements { Agreement, Place, unanswered_by_area, unanswered_in }
 import ./overflow
+import ./rounds
 import ./routing
-import ./scenario { Scenario, max_backups }
+import ./scenario { Center, Scenario, max_backups }
 
 // `center` adds `backup` to its list if there's a `place`, and `backup` starts dispatching for that
 // center's area if there's `new_dispatch`.
@@ -11,19 +14,107 @@ pub data Step { center: Size, backup: Size, place: Place?, new_dispatch: Bool }
 
 pub data Pair { center: Size, backup: Size }
 
-pub fn Step.take_in(self, edit scenario: Scenario) {
-  if @new_dispatch { scenario.centers[@backup].dispatches_for[@center] = true }
+pub fn Step.taken_in(self, take scenario: Scenario) -> Scenario {
+  proved require @can_be_taken(scenario)
+  claim result == @after(old scenario)
+
   if @place is some(place) {
     scenario = Agreement { center: @center, backup: @backup, place }.added_to(scenario)
   }
+
+  prove scenario == @with_backup(old scenario)
+  if @new_dispatch { scenario.centers[@backup].dispatches_for[@center] = true }
+  scenario
 }
 
-// Whether the plans have room for all that it does, and don't have any of it already.
-fn Step.fits(self, scenario: Scenario) -> Bool {
-  list = scenario.centers[@center].backups
-  @backup != @center
-    and (@place is none or (list.size < max_backups and not list.has(@backup)))
-    and not (@new_dispatch and scenario.centers[@backup].dispatches_for[@center])
+// ## The rules
+
+// It's between two centers and does something. A backup that it adds has room on the list and isn't
+// on it already, and dispatching that it calls new is new.
+pub spec fn Step.can_be_taken(self, scenario: Scenario) -> Bool {
+  @center < scenario.centers.size
+    and @backup < scenario.centers.size
+    and @backup != @center
+    and (@place is not none or @new_dispatch)
+    and (if @place is some(place) {
+      Agreement { center: @center, backup: @backup, place }.can_be_made(scenario)
+    })
+    and if @new_dispatch {
+      scenario.centers[@backup].dispatches_for.get(@center) == false
+    }
+}
+
+// The plans once it's taken. Nothing else in them changes.
+pub spec fn Step.after(self, scenario: Scenario) -> Scenario {
+  claim result.centers.size == scenario.centers.size
+
+  if not @can_be_taken(scenario) { return scenario }
+  listed = @with_backup(scenario)
+  if not @new_dispatch { return listed }
+
+  backup = listed.centers[@backup]
+  changed = Center { ..backup, dispatches_for: backup.dispatches_for.with_item_at(@center, true) }
+  Scenario { ..listed, centers: listed.centers.with_item_at(@backup, changed) }
+}
+
+spec fn Step.with_backup(self, scenario: Scenario) -> Scenario {
+  place = @place else return scenario
+  agreement = Agreement { center: @center, backup: @backup, place }
+  if not agreement.can_be_made(scenario) { return scenario }
+
+  center = scenario.centers[@center]
+  changed = Center { ..center, backups: agreement.list_after(center.backups) }
+  Scenario { ..scenario, centers: scenario.centers.with_item_at(@center, changed) }
+}
+
+pub spec fn Step.harms_no_area(self, storm: Scenario) -> Bool {
+  every area in 0..storm.centers.size {
+    unanswered_by_area(@after(storm))[area] <= unanswered_by_area(storm)[area]
+  }
+}
+
+spec fn Step.suits(self, storms: [Scenario]) -> Bool {
+  every storm in storms { @can_be_taken(storm) and @harms_no_area(storm) }
+}
+
+pub spec fn Step.is_allowed(self, storms: [Scenario], ruled_out: Set<Pair>) -> Bool {
+  not ruled_out.has(Pair { center: @center, backup: @backup }) and @suits(storms)
+}
+
+pub spec fn unanswered_in_all(storms: [Scenario]) -> Int {
+  storms.sum(storm => unanswered_in(storm))
+}
+
+// The calls that go unanswered in all the storms, once it's taken.
+pub spec fn Step.leaves(self, storms: [Scenario]) -> Int {
+  storms.sum(storm => unanswered_in(@after(storm)))
+}
+
+// The lower wins a tie. Whether there's new dispatching comes first, and then the place.
+spec fn Step.tie_rank(self) -> Int {
+  (if @new_dispatch { 3 } else { 0 }) + match @place {
+    none => 0
+    some(:last) => 1
+    some(:first) => 2
+  }
+}
+
+// It's allowed, and saves a call. No other would save more, or as many and win the tie.
+pub spec fn Step.is_best(self, storms: [Scenario], ruled_out: Set<Pair>) -> Bool {
+  @is_allowed(storms, ruled_out)
+    and @leaves(storms) < unanswered_in_all(storms)
+    and every other: Step {
+      if other.is_allowed(storms, ruled_out) {
+        other.leaves(storms) > @leaves(storms)
+          or (other.leaves(storms) == @leaves(storms) and other.tie_rank() >= @tie_rank())
+      }
+    }
+}
+
+pub spec fn none_helps(storms: [Scenario], ruled_out: Set<Pair>) -> Bool {
+  every step: Step {
+    if step.is_allowed(storms, ruled_out) { step.leaves(storms) >= unanswered_in_all(storms) }
+  }
 }
 
 // ## The search
@@ -44,6 +135,13 @@ const kinds: List<Kind> = [
 // or none if none saves a call. A tie goes to the earliest of the `kinds`, then to the one whose
 // answered calls ring least, and then to the earliest center and backup.
 pub fn best(storms: [Scenario], ruled_out: Set<Pair>) -> Step? {
+  require every storm in storms { storm.centers.size == storms[0].centers.size }
+  claim if result is some(step) {
+    step.is_best(storms, ruled_out)
+  } else {
+    none_helps(storms, ruled_out)
+  }
+
   size = storms[0].centers.size
   today = storms.map(storm => play(storm, routing.routes(storm)))
 
@@ -51,14 +149,20 @@ pub fn best(storms: [Scenario], ruled_out: Set<Pair>) -> Step? {
   // beat this one on the last two, so whatever is chosen has to save a call.
   var chosen: Step? = none, least_harm = (today.sum(played => played.unanswered.sum()), 0, 0)
   for center in 0..size {
+    invariant is_best_so_far(storms, ruled_out, chosen, least_harm, center, 0, 0)
+
     rerouted = List.filled_by(storms.size, at => {
       agreements.rerouted_by_backup(storms[at].centers, today[at].routes, center)
     })
 
     for backup in 0..size {
+      invariant is_best_so_far(storms, ruled_out, chosen, least_harm, center, backup, 0)
+
       if ruled_out.has(Pair { center, backup }) { continue }
 
       for rank, kind in kinds {
+        invariant is_best_so_far(storms, ruled_out, chosen, least_harm, center, backup, rank)
+
         step = Step { center, backup, place: kind.place, new_dispatch: kind.new_dispatch }
         (unanswered, seconds) = harm_after(step, storms, today, rerouted) else continue
         harm = (unanswered, rank, seconds)
@@ -74,6 +178,10 @@ pub fn best(storms: [Scenario], ruled_out: Set<Pair>) -> Step? {
 data Played { routes: List<List<Size>>, unanswered: List<Int>, seconds: Int }
 
 fn play(storm: Scenario, take routes: List<List<Size>>) -> Played {
+  proved require routing.are_sound(storm.centers, routes)
+  claim result.routes == old routes and result.seconds >= 0
+  claim result.unanswered == rounds.at_end(storm.centers, result.routes).waiting
+
   outcome = overflow.play(storm.centers, routes)
   seconds = outcome.total_ring_seconds(storm.centers, routes)
   Played { routes, unanswered: outcome.unanswered, seconds }
@@ -88,8 +196,20 @@ fn harm_after(
   today: [Played],
   rerouted: [List<List<Size>>],
 ) -> (Int, Int)? {
+  proved require step.place is not none or step.new_dispatch
+  proved require every storm in storms { max(step.center, step.backup) < storm.centers.size }
+  proved require today.size == storms.size and rerouted.size == storms.size
+  proved require every at, storm in storms {
+    today[at].is_of(storm) and lists_the_rerouted(rerouted[at], storm, step.center)
+  }
+
+  claim (result is not none) == step.suits(storms)
+  claim if result is some(harm) { harm.0 == step.leaves(storms) and harm.1 >= 0 }
+
   var unanswered = 0, seconds = 0
   for at, storm in storms {
+    invariant step.suits(storms[..at]) and unanswered == step.leaves(storms[..at]) and seconds >= 0
+
     if not step.fits(storm) { return none }
 
     harm = try today[at].harm_after(step, storm, rerouted[at][step.backup])
@@ -100,16 +220,41 @@ fn harm_after(
   (unanswered, seconds)
 }
 
+// Whether the plans have room for all that it does, and don't have any of it already.
+fn Step.fits(self, scenario: Scenario) -> Bool {
+  list = scenario.centers[@center].backups
+  @backup != @center
+    and (@place is none or (list.size < max_backups and not list.has(@backup)))
+    and not (@new_dispatch and scenario.centers[@backup].dispatches_for[@center])
+}
+
 fn Played.harm_after(self, step: Step, storm: Scenario, rerouted: [Size]) -> (Int, Int)? {
+  proved require @is_of(storm) and step.can_be_taken(storm)
+  proved require has_the_rerouted(rerouted, storm, step.center, step.backup)
+  claim (result is not none) == step.harms_no_area(storm)
+  claim if result is some(harm) { harm.0 == unanswered_in(step.after(storm)) and harm.1 >= 0 }
+
   // New dispatching only affects the center's own area.
   var areas: List<Size> = if step.place is none { [] } else { copy rerouted }
   if step.new_dispatch { areas.push(step.center) }
-  if areas.is_empty() { return (@unanswered.sum(), @seconds) }
+  if areas.is_empty() {
+    proof rerouting_is_enough(step, storm, areas, @routes)
+    return (@unanswered.sum(), @seconds)
+  }
 
-  var changed = copy storm, routes = copy @routes
-  step.take_in(edit changed)
-  for area in areas { routes[area] = routing.route(changed, area) }
+  changed = step.taken_in(storm)
+  var routes = copy @routes
+  for done, area in areas {
+    invariant routes.size == storm.centers.size and every at, route in routes {
+      route == routing.planned_route(if areas[..done].has(at) { changed } else { storm }, at)
+    }
 
+    invariant routing.are_sound(changed.centers, routes)
+
+    routes[area] = routing.route(changed, area)
+  }
+
+  proof rerouting_is_enough(step, storm, areas, routes)
   after = play(changed, routes)
   for area, calls in after.unanswered {
     if calls > @unanswered[area] { return none }

@@ -42,7 +42,7 @@ spec fn Agreement.is_no_better(self, scenario: Scenario, harm: (Int, Bool, Int))
   @leaves_at_least(scenario, if harm.1 and @place is :last { harm.0 + 1 } else { harm.0 })
 }
 
-spec fn is_new_to(centers: [Center], center: Int, backup: Size) -> Bool {
+pub spec fn is_new_to(centers: [Center], center: Int, backup: Size) -> Bool {
   backup != center and not routing.backups_of(centers, center).has(backup)
 }
 
@@ -54,7 +54,7 @@ spec fn is_met_by(centers: [Center], area: Int, route: [Size], round: Int, backu
 }
 
 // Whether the area has excess calls, which would reach `backup` sooner if `center` added it.
-spec fn may_reroute(
+pub spec fn may_reroute(
   centers: [Center],
   area: Int,
   route: [Size],
@@ -138,7 +138,12 @@ proof fn changes_nothing(scenario: Scenario, agreement: Agreement) {
   }
 }
 
-proof fn keeps_its_route(scenario: Scenario, changed: Scenario, agreement: Agreement, area: Size) {
+pub proof fn keeps_its_route(
+  scenario: Scenario,
+  changed: Scenario,
+  agreement: Agreement,
+  area: Size,
+) {
   require agreement.is_all_that_differs(scenario, changed)
     and is_new_to(scenario.centers, agreement.center, agreement.backup)
     and rounds.has_excess(scenario.centers, area)
