@@ -113,7 +113,7 @@ pub fn of(scenario: Scenario, codes: [Text]) -> Report {
   report
 }
 
-fn are_distinct(codes: [Text]) -> Bool {
+pub fn are_distinct(codes: [Text]) -> Bool {
   every i in 0..codes.size {
     every j in 0..i { codes[j] != codes[i] }
   }

@@ -127,6 +127,23 @@ fn check_pairs(roster: Roster, ruled_out: [NamedPair]) {
 }
 
 fn question_of(region: [Plan], season: [Storm], wanted: Wanted) -> Question {
+  claim result.codes == region.map(plan => plan.code) and result.storm_codes == wanted.storms
+  claim result.max_steps == wanted.max_steps and result.storms.size == season.size
+  claim every at, storm in result.storms {
+    storm.max_ring_seconds == season[at].max_ring_seconds
+      and storm.centers.size == region.size
+      and every own, center in storm.centers { stands_for(center, region[own], region, season[at]) }
+  }
+
+  // Just the pairs that were named are ruled out, each in its own direction.
+  claim every named in wanted.ruled_out {
+    any pair in result.ruled_out { named.is_of(pair, result.codes) }
+  }
+
+  claim every pair in result.ruled_out {
+    any named in wanted.ruled_out { named.is_of(pair, result.codes) }
+  }
+
   codes = region.map(plan => plan.code)
   ruled_out = wanted.ruled_out.map(pair => Pair {
     center: codes.find(pair.center) else panic("the pairs were checked"),
@@ -140,6 +157,10 @@ fn question_of(region: [Plan], season: [Storm], wanted: Wanted) -> Question {
     ruled_out: Set.of(ruled_out),
     max_steps: wanted.max_steps,
   }
+}
+
+spec fn NamedPair.is_of(self, pair: Pair, codes: [Text]) -> Bool {
+  codes.get(pair.center) == @center and codes.get(pair.backup) == @backup
 }
 
 // ## From stored rows to scenarios

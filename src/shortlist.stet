@@ -1,8 +1,11 @@
 // What a planner is told about several storms together: the steps to take, in order. Throughout,
 // `storms` has the same plans under each of the storms, and `codes` has each center's code.
+part shortlist_rules
+
 import json { Json }
-import ./agreements { Place }
+import ./agreements { Place, unanswered_by_area, unanswered_in }
 import ./overflow
+import ./report
 import ./routing
 import ./scenario { Scenario }
 import ./steps { Pair, Step }
@@ -39,10 +42,33 @@ pub data Question {
   max_steps: Size,
 }
 
+fn Question.is_well_formed(self) -> Bool {
+  @storm_codes.size == @storms.size
+    and @storms.all(storm => storm.centers.size == @codes.size)
+    and report.are_distinct(@codes)
+}
+
 // Each step is the best one, given that those before it have been taken.
 pub fn of(question: Question) -> Shortlist {
+  require question.is_well_formed()
+  claim result.steps.size <= question.max_steps
+  claim question.is_answered_by(result.steps)
+  claim result.has_the_totals(question) and result.gives_the_reason(question)
+
+  // No county pays for a step, and no manager who has said no is asked again.
+  claim every step in result.steps {
+    (every area in step.areas { area.unanswered_after < area.unanswered_before })
+      and every pair in question.ruled_out {
+        question.codes.get(pair.center) != step.center
+          or question.codes.get(pair.backup) != step.backup
+      }
+  }
+
   var storms = copy question.storms, advised = List<Advice>()
-  while advised.size < question.max_steps and unanswered_in_all(storms) > 0 {
+  while advised.size < question.max_steps and unanswered_in_all(storms) != 0 {
+    invariant advised.size <= question.max_steps and question.is_answered_by(advised)
+    invariant storms == question.storms_after(advised) and question.has_the_shape_of(storms)
+
     step = steps.best(storms, question.ruled_out) else break
     changed = storms.map(storm => step.taken_in(storm))
     advised.push(question.describe(step, storms, changed))
@@ -67,8 +93,15 @@ pub fn of(question: Question) -> Shortlist {
 }
 
 fn Question.describe(self, step: Step, before: [Scenario], after: [Scenario]) -> Advice {
+  proved require @is_well_formed() and @has_the_shape_of(before)
+  proved require after == before.map(storm => step.after(storm))
+  claim @step_of(result) == step and result.describes(step, self, before)
+
   var closed_in = List<Text>(), areas = List<AreaChange>()
   for at, storm in @storm_codes {
+    invariant lists_the_closures(closed_in, step, self, before[..at])
+    invariant lists_the_changes(areas, step, self, before[..at])
+
     if before[at].centers[step.backup].is_closed { closed_in.push(storm) }
     (was, now) = (replay(before[at]), replay(after[at]))
     changes = List.filled_by(@codes.size, area => AreaChange {
@@ -95,7 +128,13 @@ fn Question.describe(self, step: Step, before: [Scenario], after: [Scenario]) ->
 // Each area's unanswered calls. The figures come from the whole storm, as a report's do, and not
 // from the search.
 fn replay(storm: Scenario) -> List<Int> {
+  claim result == unanswered_by_area(storm)
+
   overflow.play(storm.centers, routing.routes(storm)).unanswered
 }
 
-fn unanswered_in_all(storms: [Scenario]) -> Int { storms.sum(storm => replay(storm).sum()) }
+fn unanswered_in_all(storms: [Scenario]) -> Int {
+  claim result == steps.unanswered_in_all(storms)
+
+  storms.sum(storm => replay(storm).sum())
+}
