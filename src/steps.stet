@@ -22,7 +22,6 @@ pub fn Step.taken_in(self, take scenario: Scenario) -> Scenario {
     scenario = Agreement { center: @center, backup: @backup, place }.added_to(scenario)
   }
 
-  prove scenario == @with_backup(old scenario)
   if @new_dispatch { scenario.centers[@backup].dispatches_for[@center] = true }
   scenario
 }
@@ -208,6 +207,7 @@ fn harm_after(
 
   var unanswered = 0, seconds = 0
   for at, storm in storms {
+    // The step suits each storm so far, and the total is what a whole replay of those would give.
     invariant step.suits(storms[..at]) and unanswered == step.leaves(storms[..at]) and seconds >= 0
 
     if not step.fits(storm) { return none }

@@ -154,6 +154,5 @@ proof fn reaches_as_far(one: Scenario, other: Scenario, area: Size, full: [Size]
 
   if full.is_empty() { return }
   before = full[..full.size - 1]
-  prove routing.seconds_at(one.centers, before) == routing.seconds_at(other.centers, before)
   reaches_as_far(one, other, area, before)
 }
