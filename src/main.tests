@@ -1013,3 +1013,19 @@ test "steps that are taken in order are accepted, and after each the reports are
     expect kinds.size == 5
   })
 }
+
+test "a shortlist sees the region at one moment, while a center that it names is deleted" {
+  delay = each(0ms, 1ms, 2ms, 5ms, 1s)
+  with_server(() => {
+    set_up_season()
+    set_plan("lake", 0)
+    replies = tasks.map_index(2, i => {
+      if i == 0 { return ask(ruled_out: [("coast", "lake")]) }
+      wait(delay)
+      admin().delete("/centers/lake")
+    })
+
+    expect replies[1].status() == 204
+    expect replies[0].body == two_steps or replies[0].text_at("code") == "unknown_center"
+  })
+}
