@@ -1,6 +1,6 @@
 # Emergency Call Overflow Plans
 
-An HTTP service on Postgres that follows unanswered emergency calls from each dispatch center to its backups. Managers submit their centers' capacities and backups, and a planner poses a storm. The report says where the calls land, which go unanswered, which backups several areas lean on, and which single added agreement would help most.
+An HTTP service on Postgres that follows unanswered emergency calls from each dispatch center to its backups. Managers submit their centers' capacities and backups, and a planner poses a storm. The report says where the calls land, which go unanswered, which backups several areas lean on, and which single added agreement would help most. A shortlist gives several agreements that work together, for up to five storms.
 
 ## Running it
 
@@ -48,6 +48,38 @@ The best agreement saves the most calls in the whole region. Going first can pus
 
 The advice may name a center that the storm has closed, since calls go on to its backups. Then `backup_is_closed` is true.
 
+## The shortlist
+
+`POST /shortlist` advises steps to take in order, and changes nothing. It takes 1 to 5 different `storms`, a `max_steps` of 1 to 10, and optionally up to 200 `ruled_out` pairs. To go on with the example, say that a flood is likely too, and that Metro won't add Upland.
+
+    api PUT /storms/flood '{"name": "Flood", "calls": {"metro": 130}}'
+    api POST /shortlist '{"storms": ["gale", "flood"], "max_steps": 3, "ruled_out": [{"center": "metro", "backup": "upland"}]}'
+
+The answer is:
+
+    {"steps": [
+      {"center": "bay", "backup": "upland", "place": "first", "new_dispatch": false, "calls_saved": 60,
+       "backup_closed_in": [], "areas": [
+        {"storm": "gale", "area": "bay", "unanswered_before": 45, "unanswered_after": 0},
+        {"storm": "gale", "area": "hill", "unanswered_before": 15, "unanswered_after": 0}]},
+      {"center": "metro", "backup": "bay", "place": "last", "new_dispatch": true, "calls_saved": 30,
+       "backup_closed_in": ["gale"], "areas": [
+        {"storm": "flood", "area": "metro", "unanswered_before": 30, "unanswered_after": 0}]}],
+     "storms": [
+      {"storm": "gale", "unanswered_before": 60, "unanswered_after": 0},
+      {"storm": "flood", "unanswered_before": 30, "unanswered_after": 0}],
+     "stopped_because": "all_answered", "centers_without_plans": []}
+
+A step does one or both of two things. The center adds the backup to its list, `first` or `last`, as in a report's advice, and `place` is null if it doesn't. The backup starts dispatching for that center's own area, if `new_dispatch` is true. No step is between a ruled-out pair, in that direction.
+
+Each step is chosen as if the earlier ones had been taken, and each storm is played separately. A step has to save a call, and may not leave any area with more unanswered calls in any of the storms. Of those steps, the one that saves most over all the storms is chosen. On a tie, one without new dispatching wins. Then `place` decides (null, `last`, `first`), then the least total ringing of answered calls, and then the first center and backup by code.
+
+`stopped_because` is `all_answered` if no call is left unanswered, else `max_steps` if there are that many steps, else `no_step_helps`. Storms come in the order asked, and areas by code within each.
+
+**Choosing step by step may miss the best set of agreements.** An early step can use desks that two later ones would have used better, and steps that only help together are never found. So `no_step_helps` means that no single allowed step would save a call, and some other change still might.
+
+**Time.** For three storms and five steps, 30 centers take well under a second. 200 centers with three backups each, 20-second rings and a 60-second limit take about 15 seconds, or a minute for five storms and ten steps. Many centers with longer routes can take much longer. After five minutes the search stops, and the reply is 422 with the code `ask_for_less`, and never a list cut short. Then ask for fewer storms or steps, or give the storms a ringing limit. Give your client and any proxy time for that.
+
 ## Routes
 
 Each but `GET /healthz` needs a bearer token.
@@ -59,6 +91,7 @@ Each but `GET /healthz` needs a bearer token.
 | `PUT`, `DELETE /centers/:code` | A planner | Adds, renames or deletes a center |
 | `GET /storms`, and `GET`, `PUT`, `DELETE /storms/:code` | A planner | Lists, shows, poses or deletes storms |
 | `GET /storms/:code/report` | A planner | Runs the storm against the plans as they stand |
+| `POST /shortlist` | A planner | Advises steps for several storms, against the plans as they stand |
 | `POST /accounts` | A planner | Adds an account, as in `{"name": "Ann", "role": "manager", "center": "bay"}`. A `planner` has no center |
 | `POST /accounts/:id/token` | A planner | Gives the account a token, and ends its last one |
 | `GET /accounts`, `DELETE /accounts/:id` | A planner | Lists or deletes accounts |
@@ -82,6 +115,15 @@ These hold for any plans and storm on which the calculation finishes, and they'r
 
 The order of the backups is defined in src/routing.stet, and the sharing of desks in src/rounds.stet. The code is proved to match those definitions, and "would save more" is measured by them. That they say what this page does is tested, against a separate model that follows one call at a time.
 
+### Proved of every shortlist
+These hold whenever the calculation finishes (src/shortlist_rules.stet, and the rules in src/steps.stet). Calls are counted by the same definitions as in a report, and each step is judged with those before it taken.
+- **Each step can be taken.** It's between two different centers. A backup that it adds isn't on the list yet, and the list has room. Dispatching that it calls new is new.
+- **No harm.** No step leaves any area with more unanswered calls in any of the storms, or is between a pair that was ruled out.
+- **The choice.** Each step saves a call, and no allowed step would save more. None that saves as many would win the tie on dispatching or place.
+- **The figures.** `calls_saved` and each storm's totals are exact. The areas listed are those that the step changes, with their true figures, and `backup_closed_in` names just the storms that close the backup.
+- **The end.** There are at most `max_steps` steps, and `stopped_because` is true. `no_step_helps` means that no allowed step would save a call.
+- **The request.** Once they're read from the database, the plans and storms reach the search unchanged, and so do `max_steps` and the ruled-out pairs.
+
 ### Who may change a plan
 It's proved that someone who isn't a planner is only admitted to edit a plan if looking up their account gave the center in the path. The compiler checks that only the handlers listed in src/main.stet write to the database, and that a statement takes its tables from src/access.stet.
 
@@ -90,12 +132,15 @@ A proof can't see what SQL does, so signing in, that lookup and the rows that a 
 ### Only tested
 - Which agreement is suggested when several in the same place save as many calls. It's compared with the model on 3,000 regions of up to 6 centers, and with a replay of every agreement on 300 regions of up to 24.
 - That a plan which takes the advice is accepted. Generated regions take theirs through the routes, and the next report has to show exactly the saving.
+- Which step is chosen when several tie on calls, dispatching and place, and the order of a step's `areas` and `backup_closed_in`, and that they have no repeats. Whole shortlists are compared with the model on 3,000 regions of up to 6 centers, and the first step with a replay of every step on 120 regions of up to 24.
+- That plans which take a shortlist's steps are accepted, and that the reports then show what was promised. Generated regions take their steps through the routes, and each area in each storm is checked after every step.
 - The list of shared backups, which is compared with the model on regions of up to 16 centers.
 - Storing plans and storms, reading them back, `centers_without_plans` and the JSON. Generated regions of up to 8 centers are entered through the routes, and have to get the report that they would in memory.
 - That valid requests are accepted and bad ones refused, and that requests made at once don't mix.
-- That the calculation finishes, and how soon. A script runs the largest region through the built program. Its slowest storms take minutes, so they're in a script of their own, which you run by hand after `stet build`:
+- That the calculation finishes, and how soon. Scripts run the largest region, and shortlists for 30 and 200 centers, through the built program. The slowest storms take minutes, and so does a shortlist that runs out of time, so they're in scripts of their own, which you run by hand after `stet build`:
 
       PROGRAM=tmp/main PORT=8080 URL=http://127.0.0.1:8080 DATA=$(mktemp -d) kit/bin/with-database slow/longest_search.py
+      PROGRAM=tmp/main PORT=8080 URL=http://127.0.0.1:8080 DATA=$(mktemp -d) kit/bin/with-database slow/longest_shortlist.py
 
 ### Checked at run time
-Inputs are checked as they arrive. Each report checks that no two centers have the same code, and that each backup is a center. Indexes and overflow are checked where they aren't proved safe.
+Inputs are checked as they arrive. Each report and shortlist checks that no two centers have the same code, and that each backup is a center. Indexes and overflow are checked where they aren't proved safe.
