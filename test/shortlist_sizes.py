@@ -1,5 +1,5 @@
 #!/usr/bin/env python3
-"""Asks the built server for shortlists of the sizes that it has to answer, and takes their steps."""
+"""Asks the built server for shortlists of the sizes that it must answer, and takes their steps."""
 import random
 import time
 
