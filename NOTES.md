@@ -6,7 +6,7 @@ None.
 ## Rules that must always hold
 1. No call is lost or counted twice: answered and unanswered calls add up exactly to the calls offered.
 2. A center serves its own callers first.
-3. A center never answers more than its capacity, and a closed one answers nothing.
+3. A center never answers more than its capacity, or than a storm reduces it to, and a closed one answers nothing.
 4. No call returns to a center that it has tried, or goes to one that can't dispatch for its area.
 5. Nobody goes unanswered while a center that they rang has room, or before they've rung every backup that they can reach within the storm's ringing limit. Nobody rings past that limit.
 6. If a center puts the suggested backup where the advice says, its plan is accepted, and exactly `calls_saved` fewer calls go unanswered. No backup that any center could add, first or last, would save more. If there's no advice, none would save a call.
@@ -15,6 +15,7 @@ None.
 9. If the centers take a shortlist's steps in order, and stop after any of them, their plans are accepted and each storm's report shows exactly the unanswered calls promised.
 10. No step of a shortlist leaves any area worse off in any of its storms, or is between a pair that was ruled out.
 11. No allowed step would save more than the one chosen, and `no_step_helps` means that none would save a call. A shortlist is never cut short to save time.
+12. Reducing a center in one storm changes no plan, and no other storm's figures, even within one shortlist.
 
 ## Other rules
 - A call tries its own center's whole list before its backups' lists.
@@ -38,7 +39,11 @@ None.
 - A backup is listed as shared if calls from two or more other areas rang it in that storm. Those that turned away the most come first.
 - Until its plan is submitted, a center has no capacity and no backups, and rings for 15 seconds. Reports name such centers.
 - An area that a storm leaves out makes no calls.
+- A storm's `reduced_to` never adds desks (rule 3). A figure above the plan's capacity is accepted and shown, since plans change, but the center answers no more than its capacity.
+- A storm may both close and reduce a center. It's then closed, and its figure is still shown.
+- A center that's reduced to 0 doesn't count as closed, in a report or a shortlist.
+- A stored storm's `calls` shows 0 for a closed center that it left out. It doesn't gain a center that's only named in `reduced_to`.
 - Reports aren't stored, so the same storm's report changes when the plans do.
-- A center can't be deleted while a storm or another center's backups name it. Deleting it deletes its managers' accounts, and takes its area off other centers' `dispatches_for`.
+- A center can't be deleted while another center's backups name it, or a storm does in `calls`, `closed` or `reduced_to`. Deleting it deletes its managers' accounts, and takes its area off other centers' `dispatches_for`.
 - Deleting a planner doesn't end the tokens that they issued to others.
 - One database holds one region.
