@@ -65,5 +65,13 @@ pub Migrations is db.Schema {
         create index impact_by_center on impact (center)
         """,
     ),
+    db.step(
+      "add_reductions",
+      """
+        alter table impact
+          add reduced_to integer check (reduced_to >= 0),
+          alter calls drop not null
+        """,
+    ),
   ]
 }

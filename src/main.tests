@@ -352,13 +352,14 @@ test "plans that are submitted at once aren't mixed" {
 test "a storm is kept until it's replaced or deleted" {
   with_server(() => {
     add_centers(["bay", "hill"])
-    first = `{"name":"Gale","calls":{"bay":30,"hill":0},"closed":["hill"],"max_ring_seconds":45}`
+    first = `{"name":"Gale","calls":{"bay":30,"hill":0},"closed":["hill"],"reduced_to":{"bay":7},`
+      + `"max_ring_seconds":45}`
     expect admin().put("/storms/gale", first.replace(`,"hill":0`, "")).status() == 204
     kill()
     start([])
     expect admin().get("/storms/gale").body == first
 
-    second = `{"name":"Breeze","calls":{"hill":2},"closed":[]}`
+    second = `{"name":"Breeze","calls":{"hill":2},"closed":[],"reduced_to":{}}`
     expect admin().put("/storms/gale", second).status() == 204
     expect admin().get("/storms/gale").body == second
     expect admin().get("/storms").json_at("items") == `[{"code":"gale","name":"Breeze"}]`
@@ -390,6 +391,9 @@ test "a bad storm is refused" {
 
 // ## Reports
 
+const gale: Text =
+  `{"name":"Gale","calls":{"bay":60,"hill":50,"metro":80,"upland":20},"closed":["bay"]}`
+
 // Bay and Hill both lean on Metro, and nobody names Upland.
 fn pose_gale() {
   add_centers(["upland", "metro", "hill", "bay", "lake"])
@@ -397,7 +401,6 @@ fn pose_gale() {
   expect submit(admin(), "hill", 30, ["lake", "metro"]).status() == 204
   expect submit(admin(), "metro", 100, [], ["bay", "hill"]).status() == 204
   expect submit(admin(), "upland", 80, [], ["bay", "hill"]).status() == 204
-  gale = `{"name":"Gale","calls":{"bay":60,"hill":50,"metro":80,"upland":20},"closed":["bay"]}`
   expect admin().put("/storms/gale", gale).status() == 204
 }
 
@@ -1027,5 +1030,107 @@ test "a shortlist sees the region at one moment, while a center that it names is
 
     expect replies[1].status() == 204
     expect replies[0].body == two_steps or replies[0].text_at("code") == "unknown_center"
+  })
+}
+
+// ## Short-handed centers
+
+// The example in README.md.
+fn set_up_example() {
+  add_centers(["bay", "hill", "metro", "upland"])
+  expect submit(admin(), "bay", 40, ["metro"], [], 15).status() == 204
+  expect submit(admin(), "hill", 30, ["metro"], [], 15).status() == 204
+  set_plan("metro", 100, [], ["bay", "hill"])
+  set_plan("upland", 80, [], ["bay", "hill"])
+  expect admin().put("/storms/gale", gale).status() == 204
+}
+
+// The gale, with these reductions.
+fn ice_json(reduced_to: Str) -> Text { gale.trim_suffix("}") + `,"reduced_to":` + reduced_to + "}" }
+
+fn pose_ice(reduced_to: Str) {
+  expect admin().put("/storms/ice", ice_json(reduced_to)).status() == 204
+}
+
+test "a storm shows its own reductions, until it's put again without them" {
+  with_server(() => {
+    set_up_example()
+    pose_ice(`{"metro":90}`)
+    expect admin().get("/storms/ice").body == ice_json(`{"metro":90}`)
+    expect admin().get("/storms/gale").body == ice_json("\{}")
+
+    pose_ice(`{"upland":10000000,"bay":0}`)
+    expect admin().get("/storms/ice").body == ice_json(`{"bay":0,"upland":10000000}`)
+
+    expect admin().put("/storms/ice", gale).status() == 204
+    expect admin().get("/storms/ice").body == ice_json("\{}")
+  })
+}
+
+test "a bad reduction is refused, and changes nothing" {
+  with_server(() => {
+    set_up_example()
+    pose_ice(`{"metro":90}`)
+    for figure in ["-1", "1.5", "10000001", "null", `"5"`, `5,"metro":6`] {
+      reply = admin().put("/storms/ice", ice_json(`{"hill":1,"metro":` + figure + "}"))
+      expect reply.status() == 400 and reply.text_at("field") == "reduced_to.metro"
+    }
+
+    for center in ["nope", "Metro"] {
+      reply = admin().put("/storms/ice", ice_json(json.object().put(center, 5).finish()))
+      expect reply.status() == 400 and reply.text_at("code") == "unknown_center"
+      expect reply.text_at("field") == "reduced_to.{center}"
+    }
+
+    expect admin().get("/storms/ice").body == ice_json(`{"metro":90}`)
+  })
+}
+
+test "a center can't be deleted while a storm reduces it" {
+  with_server(() => {
+    set_up_example()
+    set_plan("west", 10)
+    pose_ice(`{"west":5}`)
+    reply = admin().delete("/centers/west")
+    expect reply.status() == 409 and reply.text_at("code") == "named_by_storm"
+
+    // It isn't added to `calls`, where it would stay if a planner edited what's shown.
+    expect admin().get("/storms/ice").body == ice_json(`{"west":5}`)
+    pose_ice("\{}")
+    expect admin().delete("/centers/west").status() == 204
+  })
+}
+
+test "when a center is deleted and reduced at once, only one of those happens" {
+  delay = each(0ms, 1ms, 5ms, 1s)
+  late = each(0, 1)
+  with_server(() => {
+    set_up_example()
+    set_plan("west", 10)
+    statuses = tasks.map_index(2, i => {
+      if i == late { wait(delay) }
+      if i == 0 {
+        admin().put("/storms/ice", ice_json(`{"west":5}`)).status()
+      } else {
+        admin().delete("/centers/west").status()
+      }
+    })
+
+    is_kept = admin().get("/centers/west").status() == 200
+    expect statuses == if is_kept { [204, 409] } else { [400, 204] }
+    expect admin().get("/storms/ice").status() == if is_kept { 200 } else { 404 }
+  })
+}
+
+test "a storm that was stored before there were reductions has none" {
+  inserts: List<Sql> = [
+    "insert into center (code, name, capacity) values ('bay', 'Bay', 40), ('hill', 'Hill', 30)",
+    "insert into storm (code, name) values ('gale', 'Gale')",
+    "insert into impact values ('gale', 'bay', 60, false), ('gale', 'hill', 0, true)",
+  ]
+  test_db.run(main, database.Migrations.steps[..6], inserts: inserts, () => {
+    expect admin().get("/storms/gale").body
+      == `{"name":"Gale","calls":{"bay":60,"hill":0},"closed":["hill"],"reduced_to":{}}`
+    expect admin().get("/storms/gale/report").int_at("unanswered") == 20
   })
 }

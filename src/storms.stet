@@ -1,4 +1,4 @@
-// Planners pose storms: how many calls each area makes, and which centers are closed.
+// Planners pose storms: how many calls each area makes, and which centers are closed or reduced.
 import error
 import json { Json }
 import sql { Row }
@@ -23,11 +23,15 @@ pub data Storm is Json {
   // By area. One that's left out makes no calls.
   calls: Map<Text, Calls>,
   closed: List<Code> = [],
+  // By center, the calls that it can still answer.
+  reduced_to: Map<Text, Calls> = Map(),
   max_ring_seconds: Seconds? = none,
 }
 
 data Heading is Json, Row { code: Text, name: Name, max_ring_seconds: Seconds? }
-data Impact is Row { storm: Text, center: Code, calls: Calls, is_closed: Bool }
+
+// `calls` is none for a center that the storm only reduces.
+data Impact is Row { storm: Text, center: Code, calls: Calls?, is_closed: Bool, reduced_to: Calls? }
 
 fn list_storms(planner: Planner, paging: owned.Wanted<100>) -> Page<Heading> {
   db.page<Heading>(access.storms(planner), "code", paging.page())
@@ -61,10 +65,16 @@ fn find(planner: Planner, edit tx: Tx, code: Code) -> Storm? {
     tx.all<Impact>("select * from {access.impacts(planner)} where storm = {code} order by center")
   Storm {
     name: heading.name,
-    calls: Map.of(impacts, impact => (impact.center, impact.calls)),
+    calls: by_center(impacts, impact => impact.calls),
     closed: impacts.filter(impact => impact.is_closed).map(impact => impact.center),
+    reduced_to: by_center(impacts, impact => impact.reduced_to),
     max_ring_seconds: heading.max_ring_seconds,
   }
+}
+
+// It leaves out the centers that have no such figure.
+fn by_center(impacts: [Impact], figure: fn(Impact) -> Calls?) -> Map<Text, Calls> {
+  Map.of_pairs(impacts.filter_map(impact => (Text(impact.center), try figure(impact))))
 }
 
 // Adds a storm, or replaces the whole of it.
@@ -72,6 +82,7 @@ fn put_storm(planner: Planner, edit tx: Tx, code: Code, storm: Storm) {
   roster = centers.roster(edit tx)
   for area, _ in storm.calls { roster.check("calls.{area}", area) }
   roster.check_list("closed", storm.closed)
+  for center, _ in storm.reduced_to { roster.check("reduced_to.{center}", center) }
 
   tx.execute("""
     insert into {access.storms(planner)} (code, name, max_ring_seconds)
@@ -82,11 +93,13 @@ fn put_storm(planner: Planner, edit tx: Tx, code: Code, storm: Storm) {
 
   var calls_by_center = copy storm.calls
   for center in storm.closed { _ = calls_by_center.get_or_insert(center, 0) }
-  impacts = calls_by_center.map((center, calls) => Impact {
+  named = Set.of(calls_by_center.keys() + storm.reduced_to.keys())
+  impacts = named.map(center => Impact {
     storm: code,
     center,
-    calls,
+    calls: calls_by_center.get(center),
     is_closed: storm.closed.has(center),
+    reduced_to: storm.reduced_to.get(center),
   })
 
   tx.execute("delete from {access.impacts(planner)} where storm = {code}")
