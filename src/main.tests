@@ -1052,6 +1052,8 @@ fn pose_ice(reduced_to: Str) {
   expect admin().put("/storms/ice", ice_json(reduced_to)).status() == 204
 }
 
+fn ice_report() -> Reply { admin().get("/storms/ice/report") }
+
 test "a storm shows its own reductions, until it's put again without them" {
   with_server(() => {
     set_up_example()
@@ -1064,6 +1066,7 @@ test "a storm shows its own reductions, until it's put again without them" {
 
     expect admin().put("/storms/ice", gale).status() == 204
     expect admin().get("/storms/ice").body == ice_json("\{}")
+    expect ice_report().int_at("unanswered") == 60
   })
 }
 
@@ -1083,6 +1086,7 @@ test "a bad reduction is refused, and changes nothing" {
     }
 
     expect admin().get("/storms/ice").body == ice_json(`{"metro":90}`)
+    expect ice_report().int_at("unanswered") == 70
   })
 }
 
@@ -1132,5 +1136,118 @@ test "a storm that was stored before there were reductions has none" {
     expect admin().get("/storms/gale").body
       == `{"name":"Gale","calls":{"bay":60,"hill":0},"closed":["hill"],"reduced_to":{}}`
     expect admin().get("/storms/gale/report").int_at("unanswered") == 20
+  })
+}
+
+// Bay's, Hill's, Metro's and Upland's.
+fn unanswered_by_area(reply: Reply) -> List<Int> {
+  json.decode<Report>(reply.body).areas.map(area => area.unanswered)
+}
+
+test "a reduced center has less room for overflow, and no plan or other storm changes" {
+  with_server(() => {
+    set_up_example()
+    (gale_before, plans) = (admin().get("/storms/gale/report"), admin().get("/centers"))
+    pose_ice(`{"metro":90}`)
+
+    reply = ice_report()
+    expect reply.int_at("unanswered") == 70 and unanswered_by_area(reply) == [53, 17, 0, 0]
+    expect reply.json_at("centers.2")
+      == `{"center":"metro","is_closed":false,"capacity":100,"reduced_to":90,"own_calls":80,`
+        + `"overflow_calls":10,"spare":0}`
+    expect reply.body.count("reduced_to") == 1
+    expect reply.json_at("shared_backups")
+      == `[{"center":"metro","areas":["bay","hill"],"room_after_own_calls":10,`
+        + `"arrived":80,"turned_away":70}]`
+
+    expect gale_before.int_at("unanswered") == 60
+    expect admin().get("/storms/gale/report").body == gale_before.body
+    expect admin().get("/centers").body == plans.body
+  })
+}
+
+test "a center that's reduced below its own calls answers no overflow" {
+  with_server(() => {
+    set_up_example()
+    pose_ice(`{"metro":50}`)
+    reply = ice_report()
+    expect reply.int_at("unanswered") == 110 and unanswered_by_area(reply) == [60, 20, 30, 0]
+    expect reply.int_at("centers.2.own_calls") == 50
+    expect reply.int_at("centers.2.overflow_calls") == 0
+  })
+}
+
+test "the advice only counts on the desks that a reduced backup has left" {
+  with_server(() => {
+    set_up_example()
+    pose_ice(`{"upland":45}`)
+    reply = ice_report()
+    expect outline(reply) == "60 unanswered, bay adds upland last to save 25"
+    expect reply.int_at("centers.3.spare") == 25
+
+    pose_ice(`{"upland":0}`)
+    emptied = ice_report()
+    expect outline(emptied) == "80 unanswered, no advice"
+    expect unanswered_by_area(emptied) == [45, 15, 0, 20]
+    expect emptied.json_at("centers.3")
+      == `{"center":"upland","is_closed":false,"capacity":80,"reduced_to":0,"own_calls":0,`
+        + `"overflow_calls":0,"spare":0}`
+  })
+}
+
+test "a reduction doesn't open a closed center, or add desks to a plan" {
+  with_server(() => {
+    set_up_example()
+    pose_ice(`{"bay":30,"metro":150}`)
+    reply = ice_report()
+    expect outline(reply) == "60 unanswered, metro adds upland last to save 60"
+    expect reply.json_at("centers.0")
+      == `{"center":"bay","is_closed":true,"capacity":40,"reduced_to":30,"own_calls":0,`
+        + `"overflow_calls":0,"spare":0}`
+    expect reply.json_at("centers.2")
+      == `{"center":"metro","is_closed":false,"capacity":100,"reduced_to":150,"own_calls":80,`
+        + `"overflow_calls":20,"spare":0}`
+
+    // The figure begins to count once the plan has more.
+    set_plan("metro", 200, [], ["bay", "hill"])
+    expect ice_report().int_at("unanswered") == 10
+  })
+}
+
+test "a shortlist only counts a reduction in its own storm" {
+  with_server(() => {
+    set_up_example()
+    pose_ice(`{"upland":45}`)
+    expect ask(["gale", "ice"], 1).body
+      == `{"steps":[`
+        + `{"center":"metro","backup":"upland","place":"last","new_dispatch":false,"calls_saved":85,`
+        + `"backup_closed_in":[],"areas":[`
+        + `{"storm":"gale","area":"bay","unanswered_before":45,"unanswered_after":0},`
+        + `{"storm":"gale","area":"hill","unanswered_before":15,"unanswered_after":0},`
+        + `{"storm":"ice","area":"bay","unanswered_before":45,"unanswered_after":27},`
+        + `{"storm":"ice","area":"hill","unanswered_before":15,"unanswered_after":8}]}],`
+        + `"storms":[{"storm":"gale","unanswered_before":60,"unanswered_after":0},`
+        + `{"storm":"ice","unanswered_before":60,"unanswered_after":35}],`
+        + `"stopped_because":"max_steps","centers_without_plans":[]}`
+    expect outline_steps(ask(["ice", "gale"], 1))
+      == ["metro to upland, last, saves 85", "35 left, max_steps"]
+  })
+}
+
+test "a backup that's reduced to 0 isn't called closed, in a report or a shortlist" {
+  with_server(() => {
+    set_plan("coast", 10)
+    for code in ["east", "west"] { set_plan(code, 25, [], ["coast"]) }
+    set_plan("hub", 99, ["east", "west"], ["coast"])
+    ice = `{"name":"Ice","calls":{"coast":60},"reduced_to":{"hub":0}}`
+    expect admin().put("/storms/ice", ice).status() == 204
+
+    reply = ice_report()
+    expect outline(reply) == "50 unanswered, coast adds hub last to save 50"
+    expect reply.json_at("best_agreement.backup_is_closed") == "false"
+
+    listed = ask(["ice"])
+    expect outline_steps(listed) == ["coast to hub, last, saves 50", "0 left, all_answered"]
+    expect listed.json_at("steps.0.backup_closed_in") == "[]"
   })
 }

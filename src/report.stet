@@ -6,7 +6,7 @@ import ./agreements
 import ./overflow { Outcome }
 import ./rounds
 import ./routing
-import ./scenario { Center, Scenario }
+import ./scenario { Calls, Center, Scenario }
 
 pub data Report {
   offered: Int,
@@ -39,7 +39,9 @@ pub data Hop { round: Int, center: Text, ring_seconds: Int, arrived: Int, answer
 pub data Load {
   center: Text,
   is_closed: Bool,
+  // The plan's figure, and the storm's if it has one.
   capacity: Int,
+  reduced_to: Calls? = none,
   own_calls: Int,
   overflow_calls: Int,
   spare: Int,
@@ -205,6 +207,7 @@ fn describe_load(center: Center, code: Str, outcome: Outcome, at: Size) -> Load 
     center: code,
     is_closed: center.is_closed,
     capacity: center.capacity,
+    reduced_to: center.reduced_to,
     own_calls,
     overflow_calls: outcome.answered(landing => landing.center == at) - own_calls,
     spare: outcome.spare[at],

@@ -74,16 +74,26 @@ spec fn Area.gives_the_reason(self, scenario: Scenario, at: Size) -> Bool {
 
 spec fn Load.is_allowed(self, center: Center) -> Bool {
   if center.is_closed { return @own_calls == 0 and @overflow_calls == 0 }
-  @own_calls == min(center.offered, center.capacity)
-    and @own_calls + @overflow_calls <= center.capacity
+  @own_calls == min(center.offered, staffed_desks(center))
+    and @own_calls + @overflow_calls <= staffed_desks(center)
+}
+
+spec fn staffed_desks(center: Center) -> Int {
+  if center.reduced_to is some(figure) and figure < center.capacity {
+    figure
+  } else {
+    center.capacity
+  }
 }
 
 spec fn Load.describes(self, center: Center, code: Str) -> Bool {
   @center == code
     and @is_closed == center.is_closed
     and @capacity == center.capacity
+    and @reduced_to == center.reduced_to
     and @spare >= 0
-    and @own_calls + @overflow_calls + @spare == if center.is_closed { 0 } else { center.capacity }
+    and @own_calls + @overflow_calls + @spare
+      == if center.is_closed { 0 } else { staffed_desks(center) }
 }
 
 spec fn Load.matches_the_hops(self, areas: [Area]) -> Bool {

@@ -44,8 +44,7 @@ fn report_on(region: [Plan], storm: Storm) -> Report {
   claim result.areas.size == region.size and result.centers.size == region.size
   claim every at, load in result.centers {
     load.center == region[at].code
-      and load.own_calls + load.overflow_calls + load.spare
-        == if closes(storm, load.center) { 0 } else { region[at].capacity }
+      and load.own_calls + load.overflow_calls + load.spare == desks_left(storm, region[at])
   }
 
   claim every at, area in result.areas {
@@ -62,6 +61,12 @@ fn report_on(region: [Plan], storm: Storm) -> Report {
 
 spec fn closes(storm: Storm, center: Str) -> Bool {
   any closed in storm.closed { closed == center }
+}
+
+spec fn desks_left(storm: Storm, plan: Plan) -> Int {
+  if closes(storm, plan.code) { return 0 }
+  figure = storm.reduced_to.get(plan.code) else return plan.capacity
+  min(figure, plan.capacity)
 }
 
 // The hop is to a center whose plan lists the area, and it adds the last center's ringing time.
@@ -174,6 +179,7 @@ spec fn stands_for(center: Center, plan: Plan, region: [Plan], storm: Storm) -> 
     and center.ring_seconds == plan.ring_seconds
     and center.offered == (storm.calls.get(plan.code) else 0)
     and center.is_closed == closes(storm, plan.code)
+    and center.reduced_to == storm.reduced_to.get(plan.code)
     and center.backups.size == plan.backups.size
     and (every rank, backup in center.backups {
       backup < region.size and region[backup].code == plan.backups[rank]
@@ -196,6 +202,7 @@ fn scenario_of(region: [Plan], codes: [Text], storm: Storm) -> Scenario {
     dispatches_for: codes.map(area => area == plan.code or plan.dispatches_for.has(area)),
     offered: storm.calls.get(plan.code) else 0,
     is_closed: storm.closed.any(closed => closed == plan.code),
+    reduced_to: storm.reduced_to.get(plan.code),
   })
 
   Scenario { centers, max_ring_seconds: storm.max_ring_seconds }

@@ -17,6 +17,8 @@ pub data Center {
   // The storm's calls from this center's own area.
   offered: Calls,
   is_closed: Bool,
+  // The storm's figure, if it leaves the center short-handed.
+  reduced_to: Calls? = none,
 }
 
 pub data Scenario {
@@ -25,7 +27,7 @@ pub data Scenario {
   max_ring_seconds: Seconds? = none,
 }
 
-// How many calls the center can answer in this storm.
+// How many calls the center can answer in this storm. A storm never adds desks.
 pub fn Center.room(self) -> Calls {
-  if @is_closed { 0 } else { @capacity }
+  if @is_closed { 0 } else { min(@capacity, @reduced_to else @capacity) }
 }

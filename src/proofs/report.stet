@@ -37,6 +37,7 @@ spec fn Load.tells(self, center: Center, code: Str, outcome: Outcome, at: Size) 
   @center == code
     and @is_closed == center.is_closed
     and @capacity == center.capacity
+    and @reduced_to == center.reduced_to
     and outcome.spare.get(at) == @spare
     and @own_calls == overflow.own_calls_at(outcome.landings, at)
     and @own_calls + @overflow_calls == overflow.calls_at(outcome.landings, at)
