@@ -505,10 +505,12 @@ fn plan_json(center: Center, codes: [Text], edit rng: random.Rng) -> Text {
 // It names the centers in the given order, and leaves out the areas that make no calls.
 fn storm_json(scenario: Scenario, codes: [Text], order: [Int]) -> Text {
   callers = order.filter(at => scenario.centers[at].offered > 0)
+  reductions = order.filter_map(at => (codes[at], try scenario.centers[at].reduced_to))
   json.object()
     .put("name", "Generated")
     .put("calls", Map.of(callers, at => (codes[at], scenario.centers[at].offered)))
     .put("closed", order.filter(at => scenario.centers[at].is_closed).map(at => codes[at]))
+    .put("reduced_to", Map.of_pairs(reductions))
     .put("max_ring_seconds", scenario.max_ring_seconds)
     .finish()
 }

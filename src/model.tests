@@ -45,6 +45,9 @@ pub fn follow_calls(scenario: Scenario) -> List<Call> {
   for area, center in scenario.centers { calls.grow_by(center.offered, Call { area }) }
   var desks =
     scenario.centers.map(center => if center.is_closed { 0 } else { Int(center.capacity) })
+  for at, center in scenario.centers {
+    if center.reduced_to is some(left) and left < desks[at] { desks[at] = left }
+  }
 
   while calls.any(call => call.fate is :ringing) {
     for edit call in calls {

@@ -122,7 +122,7 @@ fn compare_calls_with_model(found: Report, scenario: Scenario) {
       room_after_own_calls: if center.is_closed {
         0
       } else {
-        max(center.capacity - center.offered, 0)
+        max(min(center.capacity, center.reduced_to else center.capacity) - center.offered, 0)
       },
       arrived: visitors.size,
       turned_away: visitors.count(call => call.fate is not :answered or call.tried.last() != at),
@@ -147,7 +147,7 @@ fn compare_advice_with_model(found: Report, scenario: Scenario) {
 
 test "reports agree with a model that follows each call, and tries every agreement" {
   set_time_limit(120s)
-  var first = 0, closed = 0
+  var first = 0, closed = 0, reduced = 0
   for seed in 0..3000 {
     scenario = samples.generated(u64(seed))
     found = of(scenario, samples.codes)
@@ -157,10 +157,13 @@ test "reports agree with a model that follows each call, and tries every agreeme
     advice = found.best_agreement else continue
     if advice.place is :first { first += 1 }
     if advice.backup_is_closed { closed += 1 }
+    backup = found.centers.first_where(load => load.center == advice.backup)
+      else panic("the advice names a center")
+    if backup.reduced_to is some(left) and left < backup.capacity { reduced += 1 }
   }
 
   // The rarer kinds of advice are among them.
-  expect first >= 50 and closed >= 1
+  expect first >= 50 and closed >= 1 and reduced >= 20
 }
 
 test "calls go where the model's do in larger regions, with longer lists" (seed: u64) {

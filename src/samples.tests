@@ -55,7 +55,18 @@ pub fn generated(seed: u64, most: Limits = Limits {}) -> Scenario {
     none
   }
 
+  reduce_some(edit centers, edit rng, most)
   Scenario { centers, max_ring_seconds }
+}
+
+// Half of the storms reduce nobody. In the rest, a figure may be 0, above the center's capacity or
+// for a closed center.
+fn reduce_some(edit centers: List<Center>, edit rng: random.Rng, most: Limits) {
+  reduces_any = rng.below(2) == 0
+  for edit home in centers {
+    is_reduced = reduces_any and rng.below(3) == 0
+    home.reduced_to = if is_reduced { Calls(rng.below(most.capacity + 1)) } else { none }
+  }
 }
 
 // One region's plans under several storms, and some pairs of a center and a backup to rule out.
@@ -86,5 +97,6 @@ pub fn season(seed: u64, most: Limits = Limits {}) -> Season {
     storms.push(storm)
   }
 
+  for edit posed in storms { reduce_some(edit posed.centers, edit rng, most) }
   Season { storms, ruled_out }
 }
