@@ -47,6 +47,19 @@ fn report_on(region: [Plan], storm: Storm) -> Report {
       and load.own_calls + load.overflow_calls + load.spare == desks_left(storm, region[at])
   }
 
+  // The plan's figure and the storm's are shown as they were given, and only `closed` closes.
+  claim every at, load in result.centers {
+    load.capacity == region[at].capacity
+      and load.reduced_to == storm.reduced_to.get(load.center)
+      and load.is_closed == closes(storm, load.center)
+  }
+
+  // Whatever a storm says, nobody is counted on for more calls than either figure.
+  claim every load in result.centers {
+    answered = load.own_calls + load.overflow_calls
+    answered <= load.capacity and if load.reduced_to is some(figure) { answered <= figure }
+  }
+
   claim every at, area in result.areas {
     area.area == region[at].code and area.offered == (storm.calls.get(area.area) else 0)
   }
