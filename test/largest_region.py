@@ -97,6 +97,23 @@ def run_storm(areas_per_center, backups, max_ring_seconds=None, choose=at_random
         assert all(area["area"] in plans[center]["dispatches_for"] for center in tried[1:])
 
 
+def reduce_every_center():
+    """The plans are run_storm's. The longest storm names every center in each of its fields."""
+    everywhere = dict.fromkeys(CODES, MOST)
+    longest = {"name": "x" * 200, "calls": everywhere, "closed": CODES, "reduced_to": everywhere}
+    call("PUT", "/storms/ice", longest, 204)
+    assert call("GET", "/storms/ice") == longest
+    assert call("GET", "/storms/ice/report")["answered"] == 0
+
+    figures = {code: MOST // 4 + number for number, code in enumerate(CODES)}
+    storm = {"name": "Ice", "calls": dict.fromkeys(CODES[:-1], MOST), "reduced_to": figures}
+    call("PUT", "/storms/ice", storm, 204)
+    report = call("GET", "/storms/ice/report")
+    assert {load["center"]: load["reduced_to"] for load in report["centers"]} == figures
+    assert report["answered"] == sum(figures[code] for code in CODES[:-1])
+    assert report["best_agreement"]["calls_saved"] == figures[CODES[-1]]
+
+
 @contextlib.contextmanager
 def running_server():
     server = subprocess.Popen([os.environ["PROGRAM"]], env=os.environ | {"ADMIN_TOKEN": TOKEN})
@@ -123,6 +140,8 @@ def main():
             run_storm(10, backups)
             run_storm(len(CODES), backups, max_ring_seconds=RING_SECONDS)
         run_storm(len(CODES), MOST_BACKUPS)
+        run_storm(10, MOST_BACKUPS - 1)
+        reduce_every_center()
 
 
 if __name__ == "__main__":

@@ -22,7 +22,10 @@ def every_area(_rng, _code, backups):
 
 
 def set_up(size, count, choose, areas, max_ring_seconds, storms):
-    """Four centers in five are swamped, and nobody names the rest, so most steps reroute calls."""
+    """Four centers in five are swamped, and nobody names the rest, so most steps reroute calls.
+
+    A storm called "ice" also reduces every center.
+    """
     codes, rng = CODES[:size], random.Random(1)
     swamped = codes[: size * 4 // 5]
     for code in codes:
@@ -36,6 +39,8 @@ def set_up(size, count, choose, areas, max_ring_seconds, storms):
     for storm in storms:
         calls = {code: rng.randrange(100_000, 110_000) for code in swamped}
         body = {"name": "Storm", "calls": calls, "max_ring_seconds": max_ring_seconds}
+        if storm == "ice":
+            body["reduced_to"] = {code: rng.randrange(25_000, 75_000) for code in codes}
         call("PUT", f"/storms/{storm}", body, 204)
 
 
@@ -73,6 +78,7 @@ def main():
         for count, choose in [(3, at_random), (19, at_random), (19, hubs_then_ring)]:
             for areas in (those_that_name_it, most_areas, every_area):
                 assert run_shortlist(30, count, choose, areas, None) < 5
+        assert run_shortlist(30, 3, at_random, most_areas, None, ["gale", "ice", "flood"]) < 5
         run_shortlist(200, 3, at_random, most_areas, 60)
 
 
