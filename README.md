@@ -40,6 +40,23 @@ Then `areas` follows each area's calls hop by hop, with how long they had rung, 
 
 Each center serves one area, which goes by the center's code. In round 0, every center answers its own area. In each later round, the calls that are left ring at one more center: first their own center's backups in order, then those backups' backups, and so on. They skip a center that they've tried, or that can't dispatch for their area. Each hop adds the `ring_seconds` of the center that didn't answer. If the storm has a `max_ring_seconds`, callers hang up rather than ring for longer.
 
+## Short-handed centers
+
+A storm may have a `reduced_to`, which gives the number of calls that some centers can still answer in it. Each figure is a whole number from 0 to 10,000,000. To go on with the example:
+
+    api PUT /storms/ice '{"name": "Ice", "calls": {"bay": 60, "hill": 50, "metro": 80, "upland": 20}, "closed": ["bay"], "reduced_to": {"metro": 90}}'
+    api GET /storms/ice/report
+
+Now 70 calls go unanswered, and Metro's entry in `centers` is:
+
+    {"center": "metro", "is_closed": false, "capacity": 100, "reduced_to": 90, "own_calls": 80, "overflow_calls": 10, "spare": 0}
+
+Only the centers that the storm reduces have `reduced_to` there, and `capacity` is still the plan's. The whole report works with the storm's figures, including `spare`, `room_after_own_calls` and the advice, and so does that storm's part in a shortlist. No plan or other storm changes.
+
+A storm never adds desks. If its figure is above the plan's capacity, the center answers no more than its capacity, and if it also closes the center, that answers nothing. A center that's reduced to 0 doesn't count as closed.
+
+`GET /storms/:code` shows `reduced_to`, as `{}` if there is none, and putting the storm again without it removes it. A bad figure gets 400, naming the field, and so does an unknown center, with `unknown_center`. A center can't be deleted while a storm reduces it.
+
 ## The advice
 
 An agreement adds one backup to one center's list, and `place` says whether it goes `first` or `last`. The others keep their order, and nothing else in any plan changes. Only those two places are tried: the advice never puts a backup in the middle, moves one that's already listed or adds to a list of 20. So a null `best_agreement` means that no new first or last backup would save a call, and some other change still might.
@@ -107,11 +124,11 @@ A code has up to 40 lowercase letters, digits or hyphens. A region has up to 200
 ### Proved of every report
 These hold for any plans and storm on which the calculation finishes, and they're about the figures in the report itself (src/report_rules.stet).
 - **Counts.** Answered and unanswered calls add up exactly to the calls offered, for each area and for the region. The calls that arrive at a hop are those that the earlier hops left, and the hops add up to each area's total and to each center's.
-- **Desks.** An open center answers as many of its own callers as its capacity allows, and never exceeds that capacity. A closed one answers nothing. Areas that ring together share a center's last desks in proportion, to within a call.
+- **Desks.** An open center answers as many of its own callers as its capacity and the storm's `reduced_to` allow, and never exceeds either. `spare` is what's left of the lower one. A closed one answers nothing. Areas that ring together share a center's last desks in proportion, to within a call.
 - **Hops.** An area's calls never return to a center, and only go on to a named backup that can dispatch for the area. They try the backups in the order given above. Each hop adds the last center's ringing time, and none is past the storm's limit.
 - **Unanswered calls.** They have rung every backup that they could reach within the limit, each of those is full, and the report gives the true reason.
 - **The agreement.** It adds another center to a list that has room for it and doesn't name it yet. In the place given, it saves exactly the calls that the report says, and the areas listed are those that it changes. No other new backup, added first or last to any list that has room, would save more. If none is suggested, none of those would save a call. It only goes first if that saves more than any that goes last, and never on an empty list. `backup_is_closed` is true just when that backup is closed.
-- **Plans and storms.** Once they're read from the database, each center gets its own capacity, ringing time, backups, areas, calls and closure.
+- **Plans and storms.** Once they're read from the database, each center gets its own capacity, ringing time, backups, areas, calls, closure and reduction. The report shows the plan's `capacity` and the storm's `reduced_to`, and only calls a center closed if it's in `closed`.
 
 The order of the backups is defined in src/routing.stet, and the sharing of desks in src/rounds.stet. The code is proved to match those definitions, and "would save more" is measured by them. That they say what this page does is tested, against a separate model that follows one call at a time.
 
@@ -122,7 +139,7 @@ These hold whenever the calculation finishes (src/shortlist_rules.stet, and the 
 - **The choice.** Each step saves a call, and no allowed step would save more. None that saves as many would win the tie on dispatching or place.
 - **The figures.** `calls_saved` and each storm's totals are exact. The areas listed are those that the step changes, with their true figures, and `backup_closed_in` names just the storms that close the backup.
 - **The end.** There are at most `max_steps` steps, and `stopped_because` is true. `no_step_helps` means that no allowed step would save a call.
-- **The request.** Once they're read from the database, the plans and storms reach the search unchanged, and so do `max_steps` and the ruled-out pairs.
+- **The request.** Once they're read from the database, the plans and storms reach the search unchanged, and so do `max_steps` and the ruled-out pairs. Each storm has its own reductions and no other's, and a step doesn't change them.
 
 ### Who may change a plan
 It's proved that someone who isn't a planner is only admitted to edit a plan if looking up their account gave the center in the path. The compiler checks that only the handlers listed in src/main.stet write to the database, and that a statement takes its tables from src/access.stet.
@@ -136,6 +153,7 @@ A proof can't see what SQL does, so signing in, that lookup and the rows that a 
 - That plans which take a shortlist's steps are accepted, and that the reports then show what was promised. Generated regions take their steps through the routes, and each area in each storm is checked after every step.
 - The list of shared backups, which is compared with the model on regions of up to 16 centers.
 - Storing plans and storms, reading them back, `centers_without_plans` and the JSON. Generated regions of up to 8 centers are entered through the routes, and have to get the report that they would in memory.
+- That storing a storm's reductions changes no plan or other storm, and that storms from before there were reductions have none.
 - That valid requests are accepted and bad ones refused, and that requests made at once don't mix.
 - That the calculation finishes, and how soon. Scripts run the largest region, and shortlists for 30 and 200 centers, through the built program. The slowest storms take minutes, and so does a shortlist that runs out of time, so they're in scripts of their own, which you run by hand after `stet build`:
 
