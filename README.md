@@ -121,25 +121,28 @@ A code has up to 40 lowercase letters, digits or hyphens. A region has up to 200
 
 ## What's proved, and what's tested
 
+The proofs cover the calculation, and turning plans and storms into its input. They have two gaps, which reports and shortlists share:
+- **Getting the right input to the calculation is only tested.** That includes reading the plans and storms from the database, matching each storm to the code that was asked for, and handing them over unchanged, with the storm's ringing limit.
+- **The order of backups and the sharing of desks are proved against definitions,** in src/routing.stet and src/rounds.stet, and "would save more" is measured by those too. That they say what this page does is tested, against a separate model that follows one call at a time.
+
 ### Proved of every report
 These hold for any plans and storm on which the calculation finishes, and they're about the figures in the report itself (src/report_rules.stet).
 - **Counts.** Answered and unanswered calls add up exactly to the calls offered, for each area and for the region. The calls that arrive at a hop are those that the earlier hops left, and the hops add up to each area's total and to each center's.
 - **Desks.** An open center answers as many of its own callers as its capacity and the storm's `reduced_to` allow, and never exceeds either. `spare` is what's left of the lower one. A closed one answers nothing. Areas that ring together share a center's last desks in proportion, to within a call.
 - **Hops.** An area's calls never return to a center, and only go on to a named backup that can dispatch for the area. They try the backups in the order given above. Each hop adds the last center's ringing time, and none is past the storm's limit.
-- **Unanswered calls.** They have rung every backup that they could reach within the limit, each of those is full, and the report gives the true reason.
-- **The agreement.** It adds another center to a list that has room for it and doesn't name it yet. In the place given, it saves exactly the calls that the report says, and the areas listed are those that it changes. No other new backup, added first or last to any list that has room, would save more. If none is suggested, none of those would save a call. It only goes first if that saves more than any that goes last, and never on an empty list. `backup_is_closed` is true just when that backup is closed.
-- **Plans and storms.** Once they're read from the database, each center gets its own capacity, ringing time, backups, areas, calls, closure and reduction. The report shows the plan's `capacity` and the storm's `reduced_to`, and only calls a center closed if it's in `closed`.
-
-The order of the backups is defined in src/routing.stet, and the sharing of desks in src/rounds.stet. The code is proved to match those definitions, and "would save more" is measured by them. That they say what this page does is tested, against a separate model that follows one call at a time.
+- **Unanswered calls.** They have rung every backup that they could reach within the limit, each of those is full, and the report gives the right reason. Calls can't reach a backup through a center that doesn't dispatch for their area.
+- **The agreement.** It adds another center to a list that has room for it and doesn't name it yet. It saves exactly the calls that the report says, and the areas listed are those that it changes. `backup_is_closed` says whether that backup is closed.
+- **No better agreement.** No other new backup, added first or last to any list that has room, would save more. If there's no advice, none would save a call. A backup is only advised first if that saves more than any that goes last, and never on an empty list.
+- **Plans and storms.** When the input is built, each center gets its own capacity, ringing time, backups, areas, calls, closure and reduction. The report shows the plan's `capacity` and the storm's calls and `reduced_to`. It calls a center closed just when it's in `closed`.
 
 ### Proved of every shortlist
-These hold whenever the calculation finishes (src/shortlist_rules.stet, and the rules in src/steps.stet). Calls are counted by the same definitions as in a report, and each step is judged with those before it taken.
+These hold whenever the calculation finishes (src/shortlist_rules.stet, and the rules in src/steps.stet). Calls are counted as in a report, and each step is judged with those before it taken.
 - **Each step can be taken.** It's between two different centers. A backup that it adds isn't on the list yet, and the list has room. Dispatching that it calls new is new.
 - **No harm.** No step leaves any area with more unanswered calls in any of the storms, or is between a pair that was ruled out.
-- **The choice.** Each step saves a call, and no allowed step would save more. None that saves as many would win the tie on dispatching or place.
-- **The figures.** `calls_saved` and each storm's totals are exact. The areas listed are those that the step changes, with their true figures, and `backup_closed_in` names just the storms that close the backup.
-- **The end.** There are at most `max_steps` steps, and `stopped_because` is true. `no_step_helps` means that no allowed step would save a call.
-- **The request.** Once they're read from the database, the plans and storms reach the search unchanged, and so do `max_steps` and the ruled-out pairs. Each storm has its own reductions and no other's, and a step doesn't change them.
+- **The choice.** A step is allowed if it meets those two rules. Each step saves a call, and no allowed step would save more. None that saves as many would win the tie on dispatching or place.
+- **The figures.** `calls_saved` and each storm's totals are exact. The areas listed are those that the step changes, with the right figures, and `backup_closed_in` names just the storms that close the backup.
+- **The end.** There are at most `max_steps` steps, and `stopped_because` gives the right reason. `no_step_helps` means that no single allowed step would save a call.
+- **The request.** Building the input changes no plan, storm, ruled-out pair or `max_steps`. A storm's reductions apply in that storm alone, and no step changes them.
 
 ### Who may change a plan
 It's proved that someone who isn't a planner is only admitted to edit a plan if looking up their account gave the center in the path. The compiler checks that only the handlers listed in src/main.stet write to the database, and that a statement takes its tables from src/access.stet.
