@@ -1253,3 +1253,52 @@ test "a backup that's reduced to 0 isn't called closed, in a report or a shortli
     expect listed.json_at("steps.0.backup_closed_in") == "[]"
   })
 }
+
+// ## Centers that a storm leaves out
+
+const busy_calls: List<(Text, Int)> = [("bay", 60), ("hill", 50), ("metro", 80), ("upland", 80)]
+
+test "a report and a shortlist name a center that was added after the storm was posed" {
+  with_server(() => {
+    set_up_example()
+    pose("busy", busy_calls, ["bay"])
+    before = admin().get("/storms/busy/report")
+    expect outline(before) == "60 unanswered, no advice"
+    expect before.json_at("centers_left_out") == "[]"
+
+    set_plan("west", 100, [], ["bay", "hill"])
+    after = admin().get("/storms/busy/report")
+    expect outline(after) == "60 unanswered, metro adds west last to save 60"
+    expect after.json_at("centers_left_out") == `["west"]`
+
+    pose("full", busy_calls + [("west", 100)], ["bay"])
+    listed = ask(["busy", "full"], 1)
+    expect outline_steps(listed) == ["metro to west, last, saves 60", "60 left, max_steps"]
+    expect listed.json_at("storms")
+      == `[{"storm":"busy","unanswered_before":60,"unanswered_after":0,`
+        + `"centers_left_out":["west"]},`
+        + `{"storm":"full","unanswered_before":60,"unanswered_after":60,"centers_left_out":[]}]`
+
+    pose("busy", busy_calls + [("west", 0)], ["bay"])
+    idle = admin().get("/storms/busy/report")
+    expect outline(idle) == outline(after) and idle.json_at("centers_left_out") == "[]"
+  })
+}
+
+test "a center that's only closed or reduced is left out, but the storm still names it" {
+  with_server(() => {
+    set_up_example()
+    ice = `{"name":"Ice","calls":{"hill":50,"metro":80},"closed":["bay"],`
+      + `"reduced_to":{"upland":45}}`
+    expect admin().put("/storms/ice", ice).status() == 204
+    expect admin().get("/storms/ice").body == ice
+
+    reply = ice_report()
+    expect reply.int_at("offered") == 130 and reply.int_at("unanswered") == 0
+    expect reply.json_at("centers_left_out") == `["bay","upland"]`
+
+    expect admin().delete("/storms/gale").status() == 204
+    refusal = admin().delete("/centers/bay")
+    expect refusal.status() == 409 and refusal.text_at("code") == "named_by_storm"
+  })
+}
