@@ -12,7 +12,7 @@ import server/scenarios {
 import server/test_db
 import ./report { Report }
 import ./samples
-import ./scenario { Center, Scenario }
+import ./scenario { Calls, Center, Scenario }
 import ./shortlist { Shortlist }
 
 with scenarios
@@ -1300,5 +1300,60 @@ test "a center that's only closed or reduced is left out, but the storm still na
     expect admin().delete("/storms/gale").status() == 204
     refusal = admin().delete("/centers/bay")
     expect refusal.status() == 409 and refusal.text_at("code") == "named_by_storm"
+  })
+}
+
+// What a planner said of one center in one storm.
+data Mention { calls: Calls?, is_closed: Bool, reduced_to: Calls? }
+
+fn draw_mention(edit rng: random.Rng) -> Mention {
+  figures: List<Calls?> = [none, 0, 7]
+  Mention {
+    calls: figures[rng.below(3)],
+    is_closed: rng.below(2) == 0,
+    reduced_to: figures[rng.below(3)],
+  }
+}
+
+fn pose_mentions(storm: Str, said: Map<Text, Mention>) {
+  body = json.object()
+    .put("name", storm)
+    .put("calls", Map.of_pairs(said.filter_map((code, of) => (code, try of.calls))))
+    .put("closed", said.keys().filter(code => said[code].is_closed))
+    .put("reduced_to", Map.of_pairs(said.filter_map((code, of) => (code, try of.reduced_to))))
+  expect admin().put("/storms/{storm}", body.finish()).status() == 204
+}
+
+// Centers are added in any order, and after each, one of the storms is posed again.
+test "a center's calls are either the planner's figure, or it's named as left out" (seed: u64) {
+  set_time_limit(120s)
+  with_server(() => {
+    var rng = random.new(seed), codes = copy awkward_codes
+    rng.shuffle(edit codes)
+    storms: List<Text> = ["surge", "gale"]
+    var said = storms.map(_ => Map<Text, Mention>())
+    for storm in storms { pose(storm, []) }
+
+    for at, added in codes {
+      if rng.below(2) == 0 { add_centers([added]) } else { set_plan(added, 5) }
+      centers = codes[..at + 1].sorted()
+      posed = rng.below(2)
+      for code in centers { said[posed][code] = draw_mention(edit rng) }
+      pose_mentions(storms[posed], said[posed])
+
+      listed = ask(storms, 1)
+      for which, storm in storms {
+        reply = admin().get("/storms/{storm}/report")
+        var left_out = List<Text>()
+        for area, code in centers {
+          given = said[which].get(code)?.calls
+          if given is none { left_out.push(code) }
+          expect reply.int_at("areas.{area}.offered") == (given else 0)
+        }
+
+        expect reply.json_at("centers_left_out") == json.encode(left_out)
+        expect listed.json_at("storms.{which}.centers_left_out") == json.encode(left_out)
+      }
+    }
   })
 }
