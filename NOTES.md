@@ -16,6 +16,7 @@ None.
 10. No step of a shortlist leaves any area worse off in any of its storms, or is between a pair that was ruled out.
 11. No allowed step would save more than the one chosen, and `no_step_helps` means that none would save a call. A shortlist is never cut short to save time.
 12. Reducing a center in one storm changes no plan, and no other storm's figures, even within one shortlist.
+13. Reports and shortlists name every center that a storm's `calls` leaves out.
 
 ## Other rules
 - A call tries its own center's whole list before its backups' lists.
@@ -38,11 +39,10 @@ None.
 - A step may name a center that has no plan yet. Its figures take that center to keep no capacity and a 15-second ring.
 - A backup is listed as shared if calls from two or more other areas rang it in that storm. Those that turned away the most come first.
 - Until its plan is submitted, a center has no capacity and no backups, and rings for 15 seconds. Reports name such centers.
-- An area that a storm leaves out makes no calls.
 - A storm's `reduced_to` never adds desks (rule 3). A figure above the plan's capacity is accepted and shown, since plans change, but the center answers no more than its capacity.
 - A storm may both close and reduce a center. It's then closed, and its figure is still shown.
 - A center that's reduced to 0 doesn't count as closed, in a report or a shortlist.
-- A stored storm's `calls` shows 0 for a closed center that it left out. It doesn't gain a center that's only named in `reduced_to`.
+- A stored storm's `calls` has just the centers that it was given. But one that was stored before there was `centers_left_out` has 0 for each closed center that it left out, so those aren't named.
 - Reports aren't stored, so the same storm's report changes when the plans do.
 - A center can't be deleted while another center's backups name it, or a storm does in `calls`, `closed` or `reduced_to`. Deleting it deletes its managers' accounts, and takes its area off other centers' `dispatches_for`.
 - Deleting a planner doesn't end the tokens that they issued to others.

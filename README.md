@@ -26,7 +26,8 @@ Bay and Hill both count on Metro, and nobody has asked Upland.
 
 The report begins:
 
-    {"storm": "gale", "centers_without_plans": [], "offered": 210, "answered": 150, "unanswered": 60,
+    {"storm": "gale", "centers_without_plans": [], "centers_left_out": [],
+     "offered": 210, "answered": 150, "unanswered": 60,
      "best_agreement": {"center": "metro", "backup": "upland", "place": "last",
        "backup_is_closed": false, "calls_saved": 60, "areas": [
        {"area": "bay", "unanswered_before": 45, "unanswered_after": 0},
@@ -35,6 +36,8 @@ The report begins:
        {"center": "metro", "areas": ["bay", "hill"], "room_after_own_calls": 20, "arrived": 80, "turned_away": 60}],
 
 Then `areas` follows each area's calls hop by hop, with how long they had rung, how many arrived and how many were answered. If any were left, it says why: `no_backup_left` or `rang_too_long`. Last, `centers` has each center's own calls, overflow calls and spare capacity.
+
+**Check `centers_left_out` before you trust the advice.** It has the centers that the storm's `calls` doesn't name, in order of code, such as one that was added after the storm was posed. They make no calls, so all of their desks look free. Put the storm again with a figure for each. A center that's given 0 isn't left out, and one that's only closed or reduced is.
 
 ## How calls move
 
@@ -83,15 +86,16 @@ The answer is:
        "backup_closed_in": ["gale"], "areas": [
         {"storm": "flood", "area": "metro", "unanswered_before": 30, "unanswered_after": 0}]}],
      "storms": [
-      {"storm": "gale", "unanswered_before": 60, "unanswered_after": 0},
-      {"storm": "flood", "unanswered_before": 30, "unanswered_after": 0}],
+      {"storm": "gale", "unanswered_before": 60, "unanswered_after": 0, "centers_left_out": []},
+      {"storm": "flood", "unanswered_before": 30, "unanswered_after": 0,
+       "centers_left_out": ["bay", "hill", "upland"]}],
      "stopped_because": "all_answered", "centers_without_plans": []}
 
 A step does one or both of two things. The center adds the backup to its list, `first` or `last`, as in a report's advice, and `place` is null if it doesn't. The backup starts dispatching for that center's own area, if `new_dispatch` is true. No step is between a ruled-out pair, in that direction.
 
 Each step is chosen as if the earlier ones had been taken, and each storm is played separately. A step has to save a call, and may not leave any area with more unanswered calls in any of the storms. Of those steps, the one that saves most over all the storms is chosen. On a tie, one without new dispatching wins. Then `place` decides (null, `last`, `first`), then the least total ringing of answered calls, and then the first center and backup by code.
 
-`stopped_because` is `all_answered` if no call is left unanswered, else `max_steps` if there are that many steps, else `no_step_helps`. Storms come in the order asked, and areas by code within each.
+`stopped_because` is `all_answered` if no call is left unanswered, else `max_steps` if there are that many steps, else `no_step_helps`. Storms come in the order asked, and areas by code within each. Each storm has its `centers_left_out`, as in its report.
 
 **Choosing step by step may miss the best set of agreements.** An early step can use desks that two later ones would have used better, and steps that only help together are never found. So `no_step_helps` means that no single allowed step would save a call, and some other change still might.
 
@@ -134,6 +138,7 @@ These hold for any plans and storm on which the calculation finishes, and they'r
 - **The agreement.** It adds another center to a list that has room for it and doesn't name it yet. It saves exactly the calls that the report says, and the areas listed are those that it changes. `backup_is_closed` says whether that backup is closed.
 - **No better agreement.** No other new backup, added first or last to any list that has room, would save more. If there's no advice, none would save a call. A backup is only advised first if that saves more than any that goes last, and never on an empty list.
 - **Plans and storms.** When the input is built, each center gets its own capacity, ringing time, backups, areas, calls, closure and reduction. The report shows the plan's `capacity` and the storm's calls and `reduced_to`. It calls a center closed just when it's in `closed`.
+- **Centers left out.** The list that's worked out for a storm has every center that its `calls` doesn't name, and nothing else. Putting that in the report, in order of code, is only tested.
 
 ### Proved of every shortlist
 These hold whenever the calculation finishes (src/shortlist_rules.stet, and the rules in src/steps.stet). Calls are counted as in a report, and each step is judged with those before it taken.
@@ -142,7 +147,7 @@ These hold whenever the calculation finishes (src/shortlist_rules.stet, and the 
 - **The choice.** A step is allowed if it meets those two rules. Each step saves a call, and no allowed step would save more. None that saves as many would win the tie on dispatching or place.
 - **The figures.** `calls_saved` and each storm's totals are exact. The areas listed are those that the step changes, with the right figures, and `backup_closed_in` names just the storms that close the backup.
 - **The end.** There are at most `max_steps` steps, and `stopped_because` gives the right reason. `no_step_helps` means that no single allowed step would save a call.
-- **The request.** Building the input changes no plan, storm, ruled-out pair or `max_steps`. A storm's reductions apply in that storm alone, and no step changes them.
+- **The request.** Building the input changes no plan, storm, ruled-out pair or `max_steps`. A storm's reductions apply in that storm alone, and no step changes them. Each storm's `centers_left_out` has just the centers that its `calls` doesn't name.
 
 ### Who may change a plan
 It's proved that someone who isn't a planner is only admitted to edit a plan if looking up their account gave the center in the path. The compiler checks that only the handlers listed in src/main.stet write to the database, and that a statement takes its tables from src/access.stet.

@@ -352,9 +352,9 @@ test "plans that are submitted at once aren't mixed" {
 test "a storm is kept until it's replaced or deleted" {
   with_server(() => {
     add_centers(["bay", "hill"])
-    first = `{"name":"Gale","calls":{"bay":30,"hill":0},"closed":["hill"],"reduced_to":{"bay":7},`
+    first = `{"name":"Gale","calls":{"bay":30},"closed":["hill"],"reduced_to":{"bay":7},`
       + `"max_ring_seconds":45}`
-    expect admin().put("/storms/gale", first.replace(`,"hill":0`, "")).status() == 204
+    expect admin().put("/storms/gale", first).status() == 204
     kill()
     start([])
     expect admin().get("/storms/gale").body == first
@@ -749,7 +749,8 @@ const two_steps: Text = `{"steps":[`
   + `{"center":"hill","backup":"west","place":"last","new_dispatch":true,"calls_saved":20,`
   + `"backup_closed_in":[],`
   + `"areas":[{"storm":"gale","area":"hill","unanswered_before":20,"unanswered_after":0}]}],`
-  + `"storms":[{"storm":"gale","unanswered_before":70,"unanswered_after":0}],`
+  + `"storms":[{"storm":"gale","unanswered_before":70,"unanswered_after":0,`
+  + `"centers_left_out":["upland","west"]}],`
   + `"stopped_because":"all_answered","centers_without_plans":[]}`
 
 test "a shortlist helps where a report has no advice, changes nothing, and works when it's taken" {
@@ -771,7 +772,8 @@ test "a shortlist helps where a report has no advice, changes nothing, and works
     set_plan("west", 25, [], ["hill"])
     expect admin().get("/storms/gale/report").int_at("unanswered") == 0
     expect ask().body
-      == `{"steps":[],"storms":[{"storm":"gale","unanswered_before":0,"unanswered_after":0}],`
+      == `{"steps":[],"storms":[{"storm":"gale","unanswered_before":0,"unanswered_after":0,`
+        + `"centers_left_out":["upland","west"]}],`
         + `"stopped_because":"all_answered","centers_without_plans":[]}`
   })
 }
@@ -928,8 +930,10 @@ test "a step isn't advised if it would take another area's desks in any of the s
     reply = ask(["gale", "flood"])
     expect outline_steps(reply) == ["60 left, no_step_helps"]
     expect reply.json_at("storms")
-      == `[{"storm":"gale","unanswered_before":50,"unanswered_after":50},`
-        + `{"storm":"flood","unanswered_before":10,"unanswered_after":10}]`
+      == `[{"storm":"gale","unanswered_before":50,"unanswered_after":50,`
+        + `"centers_left_out":["hill","upland"]},`
+        + `{"storm":"flood","unanswered_before":10,"unanswered_after":10,`
+        + `"centers_left_out":["upland"]}]`
   })
 }
 
@@ -985,9 +989,12 @@ test "steps that are taken in order are accepted, and after each the reports are
       }
 
       storms = List.filled_by(season.storms.size, at => "storm-{9 - at}")
+      areas = List.filled_by(codes.size, area => area)
+      var left_out = Map<Text, List<Text>>()
       for at, storm in season.storms {
-        body = storm_json(storm, codes, List.filled_by(codes.size, area => area))
-        expect admin().put("/storms/{storms[at]}", body).status() == 204
+        expect admin().put("/storms/{storms[at]}", storm_json(storm, codes, areas)).status() == 204
+        silent = areas.filter(area => storm.centers[area].offered == 0)
+        left_out[storms[at]] = silent.map(area => codes[area])
       }
 
       ruled_out = season.ruled_out.map(((center, backup)) => (codes[center], codes[backup]))
@@ -1012,6 +1019,7 @@ test "steps that are taken in order are accepted, and after each the reports are
         storm,
         unanswered_before: codes.sum(area => today[(storm, area)]),
         unanswered_after: codes.sum(area => promised[(storm, area)]),
+        centers_left_out: left_out[storm],
       })
     }
 
@@ -1031,7 +1039,8 @@ test "a shortlist sees the region at one moment, while a center that it names is
     })
 
     expect replies[1].status() == 204
-    expect replies[0].body == two_steps or replies[0].text_at("code") == "unknown_center"
+    with_lake = two_steps.replace(`["upland","west"]`, `["lake","upland","west"]`)
+    expect replies[0].body == with_lake or replies[0].text_at("code") == "unknown_center"
   })
 }
 
@@ -1137,7 +1146,11 @@ test "a storm that was stored before there were reductions has none" {
   test_db.run(main, database.Migrations.steps[..6], inserts: inserts, () => {
     expect admin().get("/storms/gale").body
       == `{"name":"Gale","calls":{"bay":60,"hill":0},"closed":["hill"],"reduced_to":{}}`
-    expect admin().get("/storms/gale/report").int_at("unanswered") == 20
+    reply = admin().get("/storms/gale/report")
+    expect reply.int_at("unanswered") == 20
+
+    // The 0 that it was given for its closed center stays, so that one isn't left out.
+    expect reply.json_at("centers_left_out") == "[]"
   })
 }
 
@@ -1228,8 +1241,9 @@ test "a shortlist only counts a reduction in its own storm" {
         + `{"storm":"gale","area":"hill","unanswered_before":15,"unanswered_after":0},`
         + `{"storm":"ice","area":"bay","unanswered_before":45,"unanswered_after":27},`
         + `{"storm":"ice","area":"hill","unanswered_before":15,"unanswered_after":8}]}],`
-        + `"storms":[{"storm":"gale","unanswered_before":60,"unanswered_after":0},`
-        + `{"storm":"ice","unanswered_before":60,"unanswered_after":35}],`
+        + `"storms":[`
+        + `{"storm":"gale","unanswered_before":60,"unanswered_after":0,"centers_left_out":[]},`
+        + `{"storm":"ice","unanswered_before":60,"unanswered_after":35,"centers_left_out":[]}],`
         + `"stopped_because":"max_steps","centers_without_plans":[]}`
     expect outline_steps(ask(["ice", "gale"], 1))
       == ["metro to upland, last, saves 85", "35 left, max_steps"]

@@ -26,7 +26,12 @@ pub fn add_routes(edit router: http.Router<Bearer>) {
 
 // ## Reports
 
-data Run is Json { storm: Text, centers_without_plans: List<Text>, report: Flat<Report> }
+data Run is Json {
+  storm: Text,
+  centers_without_plans: List<Text>,
+  centers_left_out: List<Text>,
+  report: Flat<Report>,
+}
 
 fn run_storm(planner: Planner, request: http.Request, code: Code) -> Run {
   // The snapshot ends before the work begins, so that the work holds no connection.
@@ -35,6 +40,7 @@ fn run_storm(planner: Planner, request: http.Request, code: Code) -> Run {
   Run {
     storm: code,
     centers_without_plans: without_plans(region),
+    centers_left_out: left_out_of(storm, region),
     report: Flat(request.compute(() => report_on(region, storm))),
   }
 }
@@ -153,6 +159,9 @@ fn question_of(region: [Plan], season: [Storm], wanted: Wanted) -> Question {
       and every own, center in storm.centers { stands_for(center, region[own], region, season[at]) }
   }
 
+  claim result.centers_left_out.size == season.size
+  claim every at, codes in result.centers_left_out { are_left_out(codes, season[at], region) }
+
   // Just the pairs that were named are ruled out, each in its own direction.
   claim every named in wanted.ruled_out {
     any pair in result.ruled_out { named.is_of(pair, result.codes) }
@@ -171,6 +180,7 @@ fn question_of(region: [Plan], season: [Storm], wanted: Wanted) -> Question {
   Question {
     storms: season.map(storm => scenario_of(region, codes, storm)),
     storm_codes: wanted.storms.map(code => Text(code)),
+    centers_left_out: season.map(storm => left_out_of(storm, region)),
     codes,
     ruled_out: Set.of(ruled_out),
     max_steps: wanted.max_steps,
@@ -185,6 +195,21 @@ spec fn NamedPair.is_of(self, pair: Pair, codes: [Text]) -> Bool {
 
 fn without_plans(region: [Plan]) -> List<Text> {
   region.filter(plan => plan.submitted_at is none).map(plan => plan.code)
+}
+
+// These make no calls, so they look idle, though the planner never said that they would be.
+fn left_out_of(storm: Storm, region: [Plan]) -> List<Text> {
+  claim are_left_out(result, storm, region)
+
+  region.map(plan => plan.code).filter(code => not storm.calls.has(code))
+}
+
+// Each center either has a figure in the storm's `calls` or is listed, and nothing else is listed.
+spec fn are_left_out(codes: [Text], storm: Storm, region: [Plan]) -> Bool {
+  (every plan in region { storm.calls.has(plan.code) != codes.has(plan.code) })
+    and every code in codes {
+      any plan in region { plan.code == code }
+    }
 }
 
 spec fn stands_for(center: Center, plan: Plan, region: [Plan], storm: Storm) -> Bool {

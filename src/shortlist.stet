@@ -30,13 +30,20 @@ pub Advice is Json { writes_null = true }
 pub data AreaChange { storm: Text, area: Text, unanswered_before: Int, unanswered_after: Int }
 
 // Today, and after all the steps.
-pub data StormChange { storm: Text, unanswered_before: Int, unanswered_after: Int }
+pub data StormChange {
+  storm: Text,
+  unanswered_before: Int,
+  unanswered_after: Int,
+  centers_left_out: List<Text>,
+}
 
 pub type Reason = all_answered | max_steps | no_step_helps
 
 pub data Question {
   storms: List<Scenario>,
   storm_codes: List<Text>,
+  // For each storm, the centers whose calls it doesn't give.
+  centers_left_out: List<List<Text>>,
   codes: List<Text>,
   ruled_out: Set<Pair>,
   max_steps: Size,
@@ -44,6 +51,7 @@ pub data Question {
 
 fn Question.is_well_formed(self) -> Bool {
   @storm_codes.size == @storms.size
+    and @centers_left_out.size == @storms.size
     and @storms.all(storm => storm.centers.size == @codes.size)
     and report.are_distinct(@codes)
 }
@@ -87,6 +95,7 @@ pub fn of(question: Question) -> Shortlist {
     storm: question.storm_codes[at],
     unanswered_before: replay(question.storms[at]).sum(),
     unanswered_after: replay(storms[at]).sum(),
+    centers_left_out: question.centers_left_out[at],
   })
 
   Shortlist { steps: advised, storms: totals, stopped_because }

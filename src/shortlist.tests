@@ -4,10 +4,17 @@ import ./samples { Season }
 // Not in the order of their codes.
 const storm_codes: List<Text> = ["gale", "flood", "surge", "blizzard", "heat"]
 
+// As if the storm only gave figures for the areas that make calls.
+fn silent_areas(storm: Scenario) -> List<Text> {
+  areas = List.filled_by(storm.centers.size, area => area)
+  areas.filter(area => storm.centers[area].offered == 0).map(area => samples.codes[area])
+}
+
 fn question_for(season: Season, max_steps: Size) -> Question {
   Question {
     storms: season.storms,
     storm_codes: copy storm_codes[..season.storms.size],
+    centers_left_out: season.storms.map(storm => silent_areas(storm)),
     codes: copy samples.codes[..season.storms[0].centers.size],
     ruled_out: Set.of(season.ruled_out.map(((center, backup)) => Pair { center, backup })),
     max_steps,
@@ -47,6 +54,7 @@ fn by_model(season: Season, max_steps: Size) -> Shortlist {
       storm: storm_codes[at],
       unanswered_before: model.lost_calls([season.storms[at]]).sum(),
       unanswered_after: model.lost_calls([storms[at]]).sum(),
+      centers_left_out: silent_areas(season.storms[at]),
     }),
     stopped_because: match (model.lost_calls(storms).sum(), max_steps - advised.size) {
       (0, _) => :all_answered

@@ -102,6 +102,7 @@ spec fn Shortlist.has_the_totals(self, question: Question) -> Bool {
     question.storm_codes.get(at) == total.storm
       and total.unanswered_before == unanswered_in(question.storms[at])
       and total.unanswered_after == unanswered_in(question.storms_after(@steps)[at])
+      and question.centers_left_out.get(at) == total.centers_left_out
   }
 }
 

@@ -30,7 +30,7 @@ pub data Storm is Json {
 
 data Heading is Json, Row { code: Text, name: Name, max_ring_seconds: Seconds? }
 
-// `calls` is none for a center that the storm only reduces.
+// `calls` is none for a center that the storm only closes or reduces.
 data Impact is Row { storm: Text, center: Code, calls: Calls?, is_closed: Bool, reduced_to: Calls? }
 
 fn list_storms(planner: Planner, paging: owned.Wanted<100>) -> Page<Heading> {
@@ -91,13 +91,12 @@ fn put_storm(planner: Planner, edit tx: Tx, code: Code, storm: Storm) {
     set name = excluded.name, max_ring_seconds = excluded.max_ring_seconds
     """)
 
-  var calls_by_center = copy storm.calls
-  for center in storm.closed { _ = calls_by_center.get_or_insert(center, 0) }
-  named = Set.of(calls_by_center.keys() + storm.reduced_to.keys())
+  closed = storm.closed.map(center => Text(center))
+  named = Set.of(storm.calls.keys() + closed + storm.reduced_to.keys())
   impacts = named.map(center => Impact {
     storm: code,
     center,
-    calls: calls_by_center.get(center),
+    calls: storm.calls.get(center),
     is_closed: storm.closed.has(center),
     reduced_to: storm.reduced_to.get(center),
   })
