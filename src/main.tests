@@ -1371,3 +1371,58 @@ test "a center's calls are either the planner's figure, or it's named as left ou
     }
   })
 }
+
+// ## Submitting with a tag
+
+fn tag_of(center: Str) -> Text { admin().get("/centers/{center}").header("etag") }
+
+// Returns the status. The rest of Metro's plan is as in the example.
+fn submit_metro(client: TestClient, capacity: Int, backups: [Text] = []) -> Int {
+  submit(client, "metro", capacity, backups, ["bay", "hill"], 20).status()
+}
+
+fn with_tag(client: TestClient, tag: Str) -> TestClient { client.with_header("if-match", tag) }
+
+test "taking the advice doesn't undo a change that a manager made after the plan was read" {
+  with_server(() => {
+    set_up_example()
+    kept = tag_of("metro")
+    expect submit_metro(add_manager("metro"), 50) == 204
+
+    expect submit_metro(with_tag(admin(), kept), 100, ["upland"]) == 412
+    plan = admin().get("/centers/metro")
+    expect plan.int_at("capacity") == 50 and plan.json_at("backups") == "[]"
+    expect admin().get("/storms/gale/report").int_at("unanswered") == 110
+
+    expect submit_metro(with_tag(admin(), plan.header("etag")), 50, ["upland"]) == 204
+    expect admin().get("/storms/gale/report").int_at("unanswered") == 50
+  })
+}
+
+test "a tag that was never given is refused, and changes nothing" {
+  with_server(() => {
+    set_up_example()
+    before = admin().get("/centers").body
+    for tag in [`"nonsense"`, "nonsense", `""`, `"0"`, `"1"`, ""] {
+      expect submit_metro(with_tag(admin(), tag), 7) == 412
+    }
+
+    expect admin().get("/centers").body == before
+  })
+}
+
+test "of ten submissions that arrive at once with the same tag, just one is accepted" {
+  with_server(() => {
+    set_up_example()
+    kept = tag_of("metro")
+    expect admin().put("/centers/metro", `{"name":"Metro City"}`).status() == 204
+    set_plan("upland", 80, ["metro"], ["bay", "hill"])
+
+    bay = add_manager("bay")
+    for tag in [kept[..], `"nonsense"`] { expect submit_metro(with_tag(bay, tag), 7) == 403 }
+
+    statuses = tasks.map_index(10, capacity => submit_metro(with_tag(admin(), kept), capacity))
+    expect statuses.count(status => status == 412) == 9
+    expect statuses.find(204) == admin().get("/centers/metro").int_at("capacity")
+  })
+}
