@@ -1426,3 +1426,60 @@ test "of ten submissions that arrive at once with the same tag, just one is acce
     expect statuses.find(204) == admin().get("/centers/metro").int_at("capacity")
   })
 }
+
+// What someone who read a center would go by. `edition` counts the plans that its code has had.
+data Seen { center: Text, edition: Int, plan: List<Text> }
+
+fn see(center: Str, editions: Map<Text, Int>) -> Seen {
+  reply = admin().get("/centers/{center}")
+  plan = ["capacity", "ring_seconds", "backups", "dispatches_for"].map(name => reply.json_at(name))
+  Seen { center, edition: editions[center], plan }
+}
+
+// There are so few different plans that one is often submitted again unchanged.
+test "a tag is accepted just while its plan is as it was read, whatever else happens" (seed: u64) {
+  set_time_limit(120s)
+  with_server(() => {
+    codes: List<Text> = ["bay", "hill", "metro"]
+    add_centers(codes.map(code => code[..]))
+    var rng = random.new(seed), editions = Map.of(codes, code => (code, 0))
+    var tags = List<(Text, Seen)>()
+    for turn in 0..30 {
+      at = rng.below(3)
+      (center, next) = (codes[at], codes[(at + 1) % 3])
+      backups: List<Text> = if rng.below(3) == 0 { [next] } else { [] }
+      areas: List<Text> = if rng.below(3) == 0 { [] } else { [next] }
+      tags.push((tag_of(center), see(center, editions)))
+
+      match rng.below(6) {
+        0 => {
+          expect submit(admin(), center, 5, backups, areas).status() == 204
+          editions[center] += 1
+        }
+        1 => expect admin().put("/centers/{center}", `{"name":"` + "{turn}" + `"}`).status() == 204
+        2 => if admin().delete("/centers/{center}").status() == 204 {
+          add_centers([center])
+          editions[center] += 1
+        }
+        else => {
+          // One of the last few tags, which may be another center's, from up to three callers.
+          recent = tags.filter(((_, of)) => of.center == center or turn % 5 == 0).last_items(3)
+          (tag, seen) = recent[rng.below(recent.size)]
+          is_current = seen == see(center, editions)
+          before = admin().get("/centers").body
+          statuses = tasks.map_index(1 + rng.below(3), _ => {
+            submit(with_tag(admin(), tag), center, 5, backups, areas).status()
+          })
+
+          expect statuses.all(status => status is 204 | 412)
+          expect statuses.count(status => status == 204) == Int(is_current)
+          if is_current {
+            editions[center] += 1
+          } else {
+            expect admin().get("/centers").body == before
+          }
+        }
+      }
+    }
+  })
+}
