@@ -17,6 +17,7 @@ None.
 11. No allowed step would save more than the one chosen, and `no_step_helps` means that none would save a call. A shortlist is never cut short to save time.
 12. Reducing a center in one storm changes no plan, and no other storm's figures, even within one shortlist.
 13. Reports and shortlists name every center that a storm's `calls` leaves out.
+14. A submission with a tag never overwrites a later plan, even when several arrive at once.
 
 ## Other rules
 - A call tries its own center's whole list before its backups' lists.
@@ -45,5 +46,9 @@ None.
 - A stored storm's `calls` has just the centers that it was given. But one that was stored before there was `centers_left_out` has 0 for each closed center that it left out, so those aren't named.
 - Reports aren't stored, so the same storm's report changes when the plans do.
 - A center can't be deleted while another center's backups name it, or a storm does in `calls`, `closed` or `reduced_to`. Deleting it deletes its managers' accounts, and takes its area off other centers' `dispatches_for`.
+- Deleting a center ends the tags of the plans that dispatched for it, since it changes those plans. A center that's added again doesn't take its old tags.
+- `If-Match` may list several tags, and `*` matches any plan, as in HTTP. One that's empty, weak or unquoted gets 412.
+- A stale tag's 412 comes after a 401, 403 or 404 and a malformed body's 400, and before the 400 for a center that a plan may not name.
+- `GET /centers/:code` never answers 304, since its tag doesn't cover the name or `backup_for`.
 - Deleting a planner doesn't end the tokens that they issued to others.
 - One database holds one region.

@@ -68,6 +68,22 @@ The best agreement saves the most calls in the whole region. Going first can pus
 
 The advice may name a center that the storm has closed, since calls go on to its backups. Then `backup_is_closed` is true.
 
+## Taking the advice safely
+
+A submission replaces the whole plan, so one that's made from an old copy would undo whatever the manager has changed since. `GET /centers/:code` gives an `ETag`, even for a center with no plan yet. Send it back in `If-Match`, with its quotes. To have Metro add Upland:
+
+    curl -si 127.0.0.1:8080/centers/metro -H "Authorization: Bearer $ADMIN_TOKEN"
+
+That shows the plan, and a header such as `etag: "5d41402abc4b2a76b9719d911017c592"`. Submit that same plan with the backup added, and with the tag that you got:
+
+    curl -si -X PUT 127.0.0.1:8080/centers/metro/plan -H "Authorization: Bearer $ADMIN_TOKEN" \
+      -H 'If-Match: "5d41402abc4b2a76b9719d911017c592"' \
+      --json '{"capacity": 100, "ring_seconds": 20, "backups": ["upland"], "dispatches_for": ["bay", "hill"]}'
+
+If the plan has changed or been submitted again since you read it, the reply is 412 with the code `plan_changed`, and nothing changes. Then read the plan again, and run the report again too, since the advice may be different. Renaming the center, or changing another's plan, doesn't count. A submission without the header replaces whatever is there.
+
+A shortlist's step may change two plans, and each has its own tag. The examples below are from before Metro adds Upland.
+
 ## The shortlist
 
 `POST /shortlist` advises steps to take in order, and changes nothing. It takes 1 to 5 different `storms`, a `max_steps` of 1 to 10, and optionally up to 200 `ruled_out` pairs. To go on with the example, say that a flood is likely too, and that Metro won't add Upland.
@@ -107,8 +123,8 @@ Each but `GET /healthz` needs a bearer token.
 
 | Route | Who | What it does |
 |-|-|-|
-| `GET /centers`, `GET /centers/:code` | Anyone signed in | Shows plans, and whose backup each center is |
-| `PUT /centers/:code/plan` | Its managers, or a planner | Replaces the center's plan |
+| `GET /centers`, `GET /centers/:code` | Anyone signed in | Shows plans, and whose backup each center is. A single one has an `ETag` |
+| `PUT /centers/:code/plan` | Its managers, or a planner | Replaces the center's plan, unless `If-Match` has a stale tag |
 | `PUT`, `DELETE /centers/:code` | A planner | Adds, renames or deletes a center |
 | `GET /storms`, and `GET`, `PUT`, `DELETE /storms/:code` | A planner | Lists, shows, poses or deletes storms |
 | `GET /storms/:code/report` | A planner | Runs the storm against the plans as they stand |
@@ -162,6 +178,7 @@ A proof can't see what SQL does, so signing in, that lookup and the rows that a 
 - The list of shared backups, which is compared with the model on regions of up to 16 centers.
 - Storing plans and storms, reading them back, `centers_without_plans` and the JSON. Generated regions of up to 8 centers are entered through the routes, and have to get the report that they would in memory.
 - That storing a storm's reductions changes no plan or other storm, and that storms from before there were reductions have none.
+- That a submission with a tag never overwrites a later plan. Generated histories submit plans, and rename and delete centers, while several callers at once use tags that they read earlier.
 - That valid requests are accepted and bad ones refused, and that requests made at once don't mix.
 - That the calculation finishes, and how soon. Scripts run the largest region, and shortlists for 30 and 200 centers, through the built program. The slowest storms take minutes, and so does a shortlist that runs out of time, so they're in scripts of their own, which you run by hand after `stet build`:
 

@@ -73,5 +73,14 @@ pub Migrations is db.Schema {
           alter calls drop not null
         """,
     ),
+    db.step(
+      "add_plan_edition",
+      // Adding it with this default would rewrite the table under any copy that's still serving.
+      """
+        alter table center add edition uuid;
+        update center set edition = gen_random_uuid();
+        alter table center alter edition set default gen_random_uuid(), alter edition set not null
+        """,
+    ),
   ]
 }

@@ -1403,7 +1403,9 @@ test "a tag that was never given is refused, and changes nothing" {
   with_server(() => {
     set_up_example()
     before = admin().get("/centers").body
-    for tag in [`"nonsense"`, "nonsense", `""`, `"0"`, `"1"`, ""] {
+
+    // The space arrives as an empty header. Given "", the test's client would send none.
+    for tag in [`"nonsense"`, "nonsense", `""`, `"0"`, `"1"`, " ", ",", "W/{tag_of("metro")}"] {
       expect submit_metro(with_tag(admin(), tag), 7) == 412
     }
 
@@ -1424,6 +1426,51 @@ test "of ten submissions that arrive at once with the same tag, just one is acce
     statuses = tasks.map_index(10, capacity => submit_metro(with_tag(admin(), kept), capacity))
     expect statuses.count(status => status == 412) == 9
     expect statuses.find(204) == admin().get("/centers/metro").int_at("capacity")
+  })
+}
+
+test "deleting a center ends the tags of the plans that dispatched for it, and of no others" {
+  with_server(() => {
+    set_up_example()
+    set_plan("west", 5, ["metro"])
+    set_plan("upland", 80, [], ["west"])
+    (metro, upland) = (tag_of("metro"), tag_of("upland"))
+    expect admin().delete("/centers/west").status() == 204
+
+    expect submit(with_tag(admin(), upland), "upland", 80, [], ["west"]).status() == 412
+    expect submit_metro(with_tag(admin(), metro), 100) == 204
+  })
+}
+
+test "a tag only stops a submission, and only from If-Match" {
+  with_server(() => {
+    set_up_example()
+    cached = admin().with_header("if-none-match", tag_of("metro"))
+    expect admin().put("/centers/metro", `{"name":"Metro City"}`).status() == 204
+    expect cached.get("/centers/metro").text_at("name") == "Metro City"
+    expect submit_metro(cached, 90) == 204
+  })
+}
+
+test "If-Match may list several tags, or be a star that matches any plan" {
+  with_server(() => {
+    set_up_example()
+    expect submit_metro(with_tag(admin(), "{tag_of("bay")}, {tag_of("metro")}"), 90) == 204
+    expect submit_metro(with_tag(admin(), "*"), 80) == 204
+  })
+}
+
+test "each center from before there were tags has its own" {
+  inserts: List<Sql> = ["insert into center (code, name) values ('bay', 'Bay'), ('hill', 'Hill')"]
+  test_db.run(main, database.Migrations.steps[..7], inserts: inserts, () => {
+    expect admin().get("/centers/bay").body
+      == `{"code":"bay","name":"Bay","submitted_at":null,"capacity":0,"ring_seconds":15,`
+        + `"backups":[],"dispatches_for":[],"backup_for":[]}`
+
+    reader = with_tag(admin(), tag_of("bay"))
+    expect submit(reader, "hill", 5).status() == 412
+    expect submit(reader, "bay", 5).status() == 204
+    expect submit(reader, "bay", 5).text_at("code") == "plan_changed"
   })
 }
 
