@@ -1530,3 +1530,49 @@ test "a tag is accepted just while its plan is as it was read, whatever else hap
     }
   })
 }
+
+// ## Who issued a token
+
+fn issue_token(issuer: TestClient, id: Int) -> TestClient {
+  with_token("account {id}", issuer.post("/accounts/{id}/token", "").text_at("token"))
+}
+
+test "an account shows who issued its token, even after they're deleted" {
+  with_server(() => {
+    set_up_example()
+    pat = add_planner("Pat")
+    for center in ["bay", "hill"] {
+      body = json.object().put("name", center).put("role", "manager").put("center", center)
+      expect pat.post("/accounts", body.finish()).status() == 201
+    }
+
+    seen = issue_token(pat, 2)
+    expect admin().get("/accounts").json_at("items")
+      == `[{"id":1,"name":"Pat","role":"planner","token_issued_by":"admin"},`
+        + `{"id":2,"name":"bay","role":"manager","center":"bay","token_issued_by":"1"},`
+        + `{"id":3,"name":"hill","role":"manager","center":"hill"}]`
+
+    expect admin().delete("/accounts/1").status() == 204
+    expect admin().get("/accounts").text_at("items.0.token_issued_by") == "1"
+    expect submit(seen, "bay", 5).status() == 204
+
+    _ = issue_token(admin(), 2)
+    expect admin().get("/accounts").text_at("items.0.token_issued_by") == "admin"
+    expect submit(seen, "bay", 5).status() == 401
+  })
+}
+
+test "a token from before issuers were recorded has an unknown one, until it's replaced" {
+  inserts: List<Sql> = [
+    "insert into account (name, role, token_hash) values ('Pat', 'planner', sha256('old'))",
+    "insert into account (name, role) values ('Sam', 'planner')",
+  ]
+  test_db.run(main, database.Migrations.steps[..8], inserts: inserts, () => {
+    expect admin().get("/accounts").json_at("items")
+      == `[{"id":1,"name":"Pat","role":"planner","token_issued_by":"unknown"},`
+        + `{"id":2,"name":"Sam","role":"planner"}]`
+
+    _ = issue_token(issue_token(admin(), 2), 1)
+    expect admin().get("/accounts").text_at("items.0.token_issued_by") == "2"
+  })
+}
