@@ -1576,3 +1576,43 @@ test "a token from before issuers were recorded has an unknown one, until it's r
     expect admin().get("/accounts").text_at("items.0.token_issued_by") == "2"
   })
 }
+
+data Listed is json.Json { id: Int, token_issued_by: Text? }
+data Listing is json.Json { items: List<Listed> }
+
+// Planners add, delete and issue tokens to each other and themselves, and two may issue at once.
+test "each token that works is listed under the planner who was shown it" (seed: u64) {
+  set_time_limit(120s)
+  with_server(() => {
+    var rng = random.new(seed), ids = List<Int>()
+    var shown = List<(Text, Int, TestClient)>()  // Who was shown each token, and whose it is.
+    var callers: List<(Text, TestClient)> = [("admin", admin())]
+    for _ in 0..15 {
+      issuers = [callers[rng.below(callers.size)], callers[rng.below(callers.size)]]
+      caller = issuers[0].1
+      if ids.is_empty() or rng.below(4) == 0 {
+        ids.push(caller.post("/accounts", `{"name":"Pat","role":"planner"}`).int_at("id"))
+      } else if rng.below(5) == 0 {
+        expect caller.delete("/accounts/{ids.remove(rng.below(ids.size))}").status() == 204
+      } else {
+        id = ids[rng.below(ids.size)]
+        replies =
+          tasks.map_index(1 + rng.below(2), i => issuers[i].1.post("/accounts/{id}/token", ""))
+        expect replies.any(reply => reply.status() == 201)
+        for i, reply in replies {
+          if reply.status() == 401 { continue }  // The other had just replaced this caller's token.
+          shown.push((issuers[i].0, id, with_token("account {id}", reply.text_at("token"))))
+        }
+      }
+
+      shown.retain(((_, _, holder)) => holder.get("/centers").status() == 200)
+      expect json.decode<Listing>(admin().get("/accounts").body).items == ids.map(id => Listed {
+        id,
+        token_issued_by: shown.first_where(token => token.1 == id).map(token => token.0),
+      })
+
+      callers.truncate(1)
+      for (_, id, holder) in shown { callers.push(("{id}", holder)) }
+    }
+  })
+}
