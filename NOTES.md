@@ -51,4 +51,5 @@ None.
 - A stale tag's 412 comes after a 401, 403 or 404 and a malformed body's 400, and before the 400 for a center that a plan may not name.
 - `GET /centers/:code` never answers 304, since its tag doesn't cover the name or `backup_for`.
 - Deleting a planner doesn't end the tokens that they issued to others.
+- A token that an older copy of the server issues, as during an upgrade, has `token_issued_by` `"unknown"`.
 - One database holds one region.

@@ -131,13 +131,22 @@ Each but `GET /healthz` needs a bearer token.
 | `POST /shortlist` | A planner | Advises steps for several storms, against the plans as they stand |
 | `POST /accounts` | A planner | Adds an account, as in `{"name": "Ann", "role": "manager", "center": "bay"}`. A `planner` has no center |
 | `POST /accounts/:id/token` | A planner | Gives the account a token, and ends its last one |
-| `GET /accounts`, `DELETE /accounts/:id` | A planner | Lists or deletes accounts |
-
-When a planner leaves, delete their account, and replace every token that they issued to others. They've seen those tokens, and deleting the account doesn't end them.
+| `GET /accounts`, `DELETE /accounts/:id` | A planner | Lists accounts and who issued their tokens, or deletes one |
 
 Storms and accounts are listed in pages: pass a reply's `next` as `?after=`.
 
 A code has up to 40 lowercase letters, digits or hyphens. A region has up to 200 centers, each with up to 20 backups. A capacity or an area's volume is at most 10,000,000 calls, and a time is 1 to 86,400 seconds. A report on 200 swamped centers takes about a second if each dispatches for ten areas. If each dispatches for all of them, it takes one to two and a half minutes in the worst regions that were tried, so give your client and any proxy time for that. The service allows a report ten minutes.
+
+## When a planner leaves
+
+A planner has seen every token that they issued, and deleting their account doesn't end those. In `GET /accounts`, each account that has a token has `token_issued_by`. It's the id, as text, of the planner who issued the current token, even after they're deleted. It's `"admin"` for `ADMIN_TOKEN`, and `"unknown"` for a token from before issuers were recorded.
+
+1. Note the planner's id, and delete their account. If they knew `ADMIN_TOKEN`, change that too.
+2. Go through every page of `GET /accounts`. Note each account whose `token_issued_by` is that id or `"unknown"`, and `"admin"` too if they knew that token.
+3. **A planner's token that they saw could have issued more,** and those show that other planner's id. So for each planner that you've noted, also note the accounts whose tokens that one issued, and so on.
+4. Replace each of those tokens by `POST /accounts/:id/token`, planners' first, and delete any account that you don't recognize. Then list them again, in case one was issued meanwhile.
+
+The field only tells of the current token. Someone who has seen a planner's token can break that trail, by replacing that token or deleting its account, and so can an earlier replacement of yours. If in doubt, replace every token with `ADMIN_TOKEN`.
 
 ## What's proved, and what's tested
 
@@ -179,6 +188,7 @@ A proof can't see what SQL does, so signing in, that lookup and the rows that a 
 - Storing plans and storms, reading them back, `centers_without_plans` and the JSON. Generated regions of up to 8 centers are entered through the routes, and have to get the report that they would in memory.
 - That storing a storm's reductions changes no plan or other storm, and that storms from before there were reductions have none.
 - That a submission with a tag never overwrites a later plan. Generated histories submit plans, and rename and delete centers, while several callers at once use tags that they read earlier.
+- That `token_issued_by` names whoever issued the token that works, in generated histories of planners who issue tokens and delete accounts.
 - That valid requests are accepted and bad ones refused, and that requests made at once don't mix.
 - That the calculation finishes, and how soon. Scripts run the largest region, and shortlists for 30 and 200 centers, through the built program. The slowest storms take minutes, and so does a shortlist that runs out of time, so they're in scripts of their own, which you run by hand after `stet build`:
 

@@ -81,6 +81,9 @@ pub Planner is verbs.Caller<Bearer> {
   }
 }
 
+// The id of their account, or "admin".
+pub fn Planner.account(self) -> Text { http.caller_of_staff(@staff).id.account }
+
 // Someone who may change the plan of the center in the path: one of its managers, or a planner.
 pub check PlanEditor { pub center: Code }
 

@@ -21,10 +21,23 @@ pub fn add_routes(edit router: http.Router<Bearer>) {
   router.change("POST /accounts/:id/token", replace_token, key: :ignored)
 }
 
-data Account is Json, Row { id: Int, name: Text, role: Role, center: Text? }
+data Account is Json, Row {
+  id: Int,
+  name: Text,
+  role: Role,
+  center: Text?,
+  // It's none if the account has no token.
+  token_issued_by: Text?,
+}
 
 fn list_accounts(planner: Planner, paging: owned.Wanted<100>) -> Page<Account> {
-  db.page<Account>(access.accounts(planner), "id", paging.page())
+  accounts: sql.Rows<Account> = """
+    select id, name, role, center,
+      case when token_hash = issued_hash then issuer when token_hash is not null then 'unknown' end
+        as token_issued_by
+    from {access.accounts(planner)}
+    """
+  db.page<Account>(accounts, "id", paging.page())
 }
 
 data NewAccount is Json { name: Name, role: Role, center: Code? = none }
@@ -52,6 +65,10 @@ fn delete_account(planner: Planner, edit tx: Tx, id: Int) {
 // The account's last token stops working.
 fn replace_token(planner: Planner, edit tx: Tx, id: Int) -> http.Response {
   token = auth.new_token()
-  tx.must_change("update {access.accounts(planner)} set token_hash = {token.hash} where id = {id}")
+  tx.must_change("""
+    update {access.accounts(planner)}
+    set token_hash = {token.hash}, issuer = {planner.account()}, issued_hash = {token.hash}
+    where id = {id}
+    """)
   http.json_with_token(201, "token", token)
 }

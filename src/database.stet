@@ -82,5 +82,11 @@ pub Migrations is db.Schema {
         alter table center alter edition set default gen_random_uuid(), alter edition set not null
         """,
     ),
+    db.step(
+      "add_token_issuer",
+      // The issuer isn't a foreign key, since it outlasts their account. `issued_hash` says which
+      // token they issued, because an older copy of the server replaces one without a record.
+      "alter table account add issuer text, add issued_hash bytea",
+    ),
   ]
 }

@@ -133,7 +133,8 @@ test "a manager has a center, and a planner has none" {
 
     id = admin().post("/accounts", `{"name":"Pat","role":"planner"}`).int_at("id")
     pat = with_token("pat", admin().post("/accounts/{id}/token", "").text_at("token"))
-    expect pat.get("/accounts").json_at("items") == `[{"id":1,"name":"Pat","role":"planner"}]`
+    expect pat.get("/accounts").json_at("items")
+      == `[{"id":1,"name":"Pat","role":"planner","token_issued_by":"admin"}]`
   })
 }
 
@@ -1574,6 +1575,18 @@ test "a token from before issuers were recorded has an unknown one, until it's r
 
     _ = issue_token(issue_token(admin(), 2), 1)
     expect admin().get("/accounts").text_at("items.0.token_issued_by") == "2"
+  })
+}
+
+test "a token that an older copy of the server has replaced isn't put down to the last issuer" {
+  inserts: List<Sql> = [
+    """
+      insert into account (name, role, issuer, issued_hash, token_hash)
+      values ('Pat', 'planner', 'admin', sha256('first'), sha256('second'))
+      """,
+  ]
+  test_db.run(main, database.Migrations.steps, inserts: inserts, () => {
+    expect admin().get("/accounts").text_at("items.0.token_issued_by") == "unknown"
   })
 }
 
