@@ -73,6 +73,28 @@ def run_shortlist(size, count, choose, areas, max_ring_seconds, storms=STORMS[:3
     return seconds
 
 
+def run_out_of_desks():
+    """Every center is full with its own callers, whose excess rings all the others."""
+    for at, code in enumerate(CODES):
+        backups = [CODES[(at + ahead) % len(CODES)] for ahead in (1, 2, 3)]
+        plan = {"capacity": 100, "ring_seconds": 20, "backups": backups, "dispatches_for": CODES}
+        call("PUT", f"/centers/{code}/plan", plan, 204)
+    for at, storm in enumerate(STORMS):
+        body = {"name": "Storm", "calls": dict.fromkeys(CODES, 150 + at)}
+        call("PUT", f"/storms/{storm}", body, 204)
+
+    start = time.monotonic()
+    shortlist = call("POST", "/shortlist", {"storms": STORMS, "max_steps": 1})
+    seconds = time.monotonic() - start
+    print(f"200 centers with no desk to spare: {seconds:.1f} s", flush=True)
+
+    assert seconds < 10
+    assert shortlist["steps"] == [] and shortlist["stopped_because"] == "no_step_helps"
+    for when in ("unanswered_before", "unanswered_after"):
+        totals = [storm[when] for storm in shortlist["storms"]]
+        assert totals == [10_000, 10_200, 10_400, 10_600, 10_800]
+
+
 def main():
     with running_server():
         for count, choose in [(3, at_random), (19, at_random), (19, hubs_then_ring)]:
@@ -80,6 +102,7 @@ def main():
                 assert run_shortlist(30, count, choose, areas, None) < 5
         assert run_shortlist(30, 3, at_random, most_areas, None, ["gale", "ice", "flood"]) < 5
         run_shortlist(200, 3, at_random, most_areas, 60)
+        run_out_of_desks()
 
 
 if __name__ == "__main__":
