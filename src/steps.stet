@@ -116,6 +116,12 @@ pub spec fn none_helps(storms: [Scenario], ruled_out: Set<Pair>) -> Bool {
   }
 }
 
+// It ends with both a call that's unanswered and a desk that's spare.
+spec fn has_room_to_improve(storm: Scenario) -> Bool {
+  end = rounds.at_end(storm.centers, routing.planned_routes(storm))
+  end.waiting.sum() != 0 and end.spare.sum() != 0
+}
+
 // ## The search
 
 data Kind { place: Place?, new_dispatch: Bool }
@@ -140,6 +146,9 @@ pub fn best(storms: [Scenario], ruled_out: Set<Pair>) -> Step? {
   } else {
     none_helps(storms, ruled_out)
   }
+
+  // Trying the steps can take minutes, so nobody waits for that when the totals rule them all out.
+  claim before harm_after(_, _, _, _) { any storm in storms { has_room_to_improve(storm) } }
 
   size = storms[0].centers.size
   today = storms.map(storm => play(storm, routing.routes(storm)))
