@@ -115,7 +115,7 @@ Each step is chosen as if the earlier ones had been taken, and each storm is pla
 
 **Choosing step by step may miss the best set of agreements.** An early step can use desks that two later ones would have used better, and steps that only help together are never found. So `no_step_helps` means that no single allowed step would save a call, and some other change still might.
 
-**Time.** For three storms and five steps, 30 centers take well under a second. 200 centers with three backups each, 20-second rings and a 60-second limit take about 15 seconds, or a minute for five storms and ten steps. Many centers with longer routes can take much longer. After five minutes the search stops, and the reply is 422 with the code `ask_for_less`, and never a list cut short. Then ask for fewer storms or steps, or give the storms a ringing limit. Give your client and any proxy time for that.
+**Time.** For three storms and five steps, 30 centers take well under a second. 200 centers with three backups each, 20-second rings and a 60-second limit take about 15 seconds, or a minute for five storms and ten steps. Once no storm has both an unanswered call and a spare desk, the list ends without a further search. Otherwise, many centers with longer routes can take much longer. After five minutes the search stops, and the reply is 422 with the code `ask_for_less`, and never a list cut short. Then ask for fewer storms or steps, or give the storms a ringing limit. Give your client and any proxy time for that.
 
 ## Routes
 
@@ -171,7 +171,7 @@ These hold whenever the calculation finishes (src/shortlist_rules.stet, and the 
 - **No harm.** No step leaves any area with more unanswered calls in any of the storms, or is between a pair that was ruled out.
 - **The choice.** A step is allowed if it meets those two rules. Each step saves a call, and no allowed step would save more. None that saves as many would win the tie on dispatching or place.
 - **The figures.** `calls_saved` and each storm's totals are exact. The areas listed are those that the step changes, with the right figures, and `backup_closed_in` names just the storms that close the backup.
-- **The end.** There are at most `max_steps` steps, and `stopped_because` gives the right reason. `no_step_helps` means that no single allowed step would save a call.
+- **The end.** There are at most `max_steps` steps, and `stopped_because` gives the right reason. `no_step_helps` means that no single allowed step would save a call. No step is even tried once no storm has both an unanswered call and a spare desk.
 - **The request.** Building the input changes no plan, storm, ruled-out pair or `max_steps`. A storm's reductions apply in that storm alone, and no step changes them. Each storm's `centers_left_out` has just the centers that its `calls` doesn't name.
 
 ### Who may change a plan

@@ -148,7 +148,14 @@ pub fn best(storms: [Scenario], ruled_out: Set<Pair>) -> Step? {
   }
 
   // Trying the steps can take minutes, so nobody waits for that when the totals rule them all out.
-  claim before harm_after(_, _, _, _) { any storm in storms { has_room_to_improve(storm) } }
+  claim before harm_after(_, _, _, _) {
+    any storm in storms { has_room_to_improve(storm) }
+  }
+
+  if not any_could_improve(storms) {
+    proof nothing_helps(storms, ruled_out)
+    return none
+  }
 
   size = storms[0].centers.size
   today = storms.map(storm => play(storm, routing.routes(storm)))
@@ -180,6 +187,17 @@ pub fn best(storms: [Scenario], ruled_out: Set<Pair>) -> Step? {
   }
 
   chosen
+}
+
+fn any_could_improve(storms: [Scenario]) -> Bool {
+  claim result == any storm in storms { has_room_to_improve(storm) }
+
+  for storm in storms {
+    outcome = overflow.play(storm.centers, routing.routes(storm))
+    if outcome.unanswered.sum() > 0 and outcome.spare.sum() > 0 { return true }
+  }
+
+  false
 }
 
 // Each area's route and unanswered calls in one storm, and the seconds that all the others ring.

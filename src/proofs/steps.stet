@@ -44,6 +44,33 @@ spec fn Played.is_of(self, storm: Scenario) -> Bool {
     and @seconds >= 0
 }
 
+// ## Giving up early
+
+// No step changes the calls or the desks, so none can help where either has run out.
+proof fn nothing_helps(storms: [Scenario], ruled_out: Set<Pair>) {
+  require every storm in storms { not has_room_to_improve(storm) }
+  claim none_helps(storms, ruled_out)
+
+  prove every step: Step { step.leaves(storms) >= unanswered_in_all(storms) } by {
+    prove every storm in storms { unanswered_in(storm) <= unanswered_in(step.after(storm)) } by {
+      saves_no_call(step, storm)
+    }
+
+    sum_le(storms, storm => unanswered_in(storm), storm => unanswered_in(step.after(storm)))
+  }
+}
+
+proof fn saves_no_call(step: Step, storm: Scenario) {
+  require not has_room_to_improve(storm)
+  claim unanswered_in(step.after(storm)) >= unanswered_in(storm)
+
+  changed = step.after(storm)
+  rounds.keeps_count(storm.centers, routing.planned_routes(storm), storm.centers.size)
+  rounds.keeps_count(changed.centers, routing.planned_routes(changed), changed.centers.size)
+  prove rounds.after(changed.centers, routing.planned_routes(changed), 0)
+    == rounds.after(storm.centers, routing.planned_routes(storm), 0)
+}
+
 // ## Skipping areas
 
 spec fn lists_the_rerouted(by_backup: [List<Size>], storm: Scenario, center: Size) -> Bool {
