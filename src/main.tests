@@ -7,7 +7,8 @@ import tasks
 import server/access_test { Customer }
 import server/db { Schema }
 import server/scenarios {
-  Call, Reply, TestClient, anonymous, as_user, fill_in_path, kill, served_routes, start, wait,
+  Call, Reply, TestClient, anonymous, as_user, fill_in_path, kill, served_routes, set_peer, start,
+  wait,
 }
 import server/test_db
 import ./report { Report }
@@ -1627,5 +1628,50 @@ test "each token that works is listed under the planner who was shown it" (seed:
       callers.truncate(1)
       for (_, id, holder) in shown { callers.push(("{id}", holder)) }
     }
+  })
+}
+
+// ## Without the database
+
+// Fails unless the reply comes in time.
+fn status_within(limit: Duration, call: Call) -> Int {
+  began = Clock.monotonic()
+  reply = call.send()
+  expect Clock.monotonic() - began <= limit
+  reply.status()
+}
+
+fn health() -> Int {
+  status_within(10s, anonymous().new_request("GET", "/healthz", ""))
+}
+
+test "the health check fails while the database is unreachable or silent, and then recovers" {
+  fault = each(scenarios.PeerResponse.down, :stall)
+  with_server(() => {
+    set_up_example()
+    expect health() == 200
+
+    set_peer("sql", fault)
+    wait(1s)
+    expect health() == 503
+
+    set_peer("sql", :ok)
+    wait(1s)
+    expect health() == 200
+    expect admin().get("/storms/gale/report").int_at("unanswered") == 60
+  })
+}
+
+test "a report and a shortlist give up on a silent database when reading a center would" {
+  (method, path, body) = each(
+    ("GET", "/centers/bay", ""),
+    ("GET", "/storms/gale/report", ""),
+    ("POST", "/shortlist", `{"storms":["gale"],"max_steps":1}`),
+  )
+
+  with_server(() => {
+    set_up_example()
+    set_peer("sql", :stall)
+    expect status_within(31s, admin().new_request(method, path, body)) is 503 | 504
   })
 }
