@@ -1675,3 +1675,65 @@ test "a report and a shortlist give up on a silent database when reading a cente
     expect status_within(31s, admin().new_request(method, path, body)) is 503 | 504
   })
 }
+
+// A body that gets the route as far as the database.
+table body_for(pattern: Str) -> Str {
+  "/accounts"           => `{"name":"Sam","role":"planner"}`
+  "/centers/:code"      => `{"name":"Bay"}`
+  "/centers/:code/plan" => `{"capacity":1,"ring_seconds":1,"backups":[],"dispatches_for":[]}`
+  "/storms/:code"       => `{"name":"Calm","calls":{}}`
+  "/shortlist"          => `{"storms":["gale"],"max_steps":1}`
+  else                  => ""
+}
+
+// It finds the routes by itself, so it covers those that are added later. A stored token is looked
+// up before the handler runs, and the admin's isn't. A crowd also has to wait for connections.
+test "no route claims to work, or keeps its caller waiting, without the database" {
+  fault = each(scenarios.PeerResponse.down, :stall)
+  is_admin = each(true, false)
+  crowd = each(1, 40)
+  set_time_limit(120s)
+  with_server(() => {
+    set_up_example()
+    caller = if is_admin { admin() } else { add_planner("pat") }
+    for (verb, pattern) in served_routes() {
+      body = if verb is "PUT" | "POST" { body_for(pattern) } else { "" }
+      call = caller.new_request(verb, fill_in_path(pattern, ["1"])[0], body)
+      set_peer("sql", fault)
+      wait(1s)
+      limit = if pattern == "/healthz" { 10s } else { 31s }
+      statuses = tasks.map_index(crowd, _ => status_within(limit, call))
+      expect statuses.all(status => status is 503 | 504)
+
+      set_peer("sql", :ok)
+      wait(1s)
+      expect health() == 200
+    }
+  })
+}
+
+// The database is slow, so that it can fall silent between any two of the request's statements.
+test "a report or a shortlist ends in time, wherever the database falls silent" {
+  (verb, path) = each(("GET", "/storms/gale/report"), ("POST", "/shortlist"))
+  set_time_limit(120s)
+  with_server(() => {
+    set_up_example()
+    call = add_planner("pat").new_request(verb, path, body_for(path))
+    var silent_after = 0ms
+    loop {
+      set_peer("sql", :slow(100ms))
+      statuses = tasks.map_index(2, i => {
+        if i == 0 { return status_within(silent_after + 31s, call) }
+        wait(silent_after)
+        set_peer("sql", :stall, optional: true)
+        0
+      })
+
+      if statuses[0] == 200 { break }
+      expect statuses[0] is 503 | 504
+      silent_after += 50ms
+    }
+
+    expect silent_after >= 500ms
+  })
+}
