@@ -52,4 +52,6 @@ None.
 - `GET /centers/:code` never answers 304, since its tag doesn't cover the name or `backup_for`.
 - Deleting a planner doesn't end the tokens that they issued to others.
 - A token that an older copy of the server issues, as during an upgrade, has `token_issued_by` `"unknown"`.
+- The health check fails if the database takes over four seconds to answer it. It only reads, so a database that refuses writes passes.
+- A report or a shortlist gives the database 30 seconds in all, counted from when its token has been looked up. A stored token is looked up twice, and each of those has 30 seconds of its own.
 - One database holds one region.

@@ -10,6 +10,8 @@ An HTTP service on Postgres that follows unanswered emergency calls from each di
 
 That uses a development database, for which Postgres 14 or later has to be installed. To use your own, set `DATABASE_URL` and run `tmp/main`. It listens on `HOST` and `PORT`, which default to 127.0.0.1 and 8080, and prints `ready` once it does. `ADMIN_TOKEN` signs in as a planner.
 
+`GET /healthz` gives 200 while the database answers. If that's unreachable or silent, it gives 503 within 10 seconds, and other requests get 503 or 504 within about 30. That includes reports and shortlists, whose longer limits are only for calculating. No restart is needed once the database is back.
+
 ## An example
 
 Bay and Hill both count on Metro, and nobody has asked Upland.
@@ -190,6 +192,7 @@ A proof can't see what SQL does, so signing in, that lookup and the rows that a 
 - That a submission with a tag never overwrites a later plan. Generated histories submit plans, and rename and delete centers, while several callers at once use tags that they read earlier.
 - That `token_issued_by` names whoever issued the token that works, in generated histories of planners who issue tokens and delete accounts.
 - That valid requests are accepted and bad ones refused, and that requests made at once don't mix.
+- That nothing claims to work, or keeps its caller waiting, without the database. One test finds every route, and calls it while the database is unreachable and while it's silent.
 - That the calculation finishes, and how soon. Scripts run the largest region, and shortlists for 30 and 200 centers, through the built program. The slowest storms take minutes, and so does a shortlist that runs out of time, so they're in scripts of their own, which you run by hand after `stet build`:
 
       PROGRAM=tmp/main PORT=8080 URL=http://127.0.0.1:8080 DATA=$(mktemp -d) kit/bin/with-database slow/longest_search.py

@@ -2,6 +2,9 @@
 import server/db
 import server/idempotency_sql
 
+// The longest that a request waits for the database, even one that has longer for calculating.
+pub const max_wait = 30s
+
 pub type Migrations {}
 
 // At startup the server runs any of these that it hasn't run before. To change a table, add a step

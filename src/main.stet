@@ -6,6 +6,7 @@ import cores
 import keys
 import settings
 import system
+import tasks
 import server/config
 import server/db { Db, Tx }
 import server/http
@@ -36,7 +37,12 @@ fn add_routes(edit router: http.Router<Bearer>) {
   plans.add_routes(edit router)
   storms.add_routes(edit router)
   runs.add_routes(edit router)
-  router.health("/healthz", () => true)
+  router.health("/healthz", database_answers)
+}
+
+// A monitor is answered within ten seconds, even if it has to wait for another's check first.
+fn database_answers() -> Bool {
+  tasks.limit_waits(4s, () => db.one<Int>("select 1") == 1) catch _ { false }
 }
 
 // HOSTS lists the names that the server answers to, and DATABASE_URL names the database.
@@ -49,7 +55,11 @@ fn main() {
     fail config.invalid("ADMIN_TOKEN", "it's under 16 bytes, so it could be guessed")
   }
 
-  http_config = http.Config { max_body: 65_536, staff_role: Int(Role.planner) }
+  http_config = http.Config {
+    max_body: 65_536,
+    staff_role: Int(Role.planner),
+    time_limit: database.max_wait,
+  }
 
   // Check the settings first, since a migration can't be undone.
   http_config.validate(host)
@@ -58,6 +68,10 @@ fn main() {
   // handler has checked is still true when it commits.
   var opened = db.open_from_settings(db.all_serializable())
   opened.migrate<database.Migrations>()
+
+  // A route's caller is admitted before its handler can set a shorter limit than the route's.
+  opened.acquire_timeout = database.max_wait
+  opened.set_transaction_timeout(database.max_wait)
 
   // Up to four cores serve requests. They share what's created above, and the database's
   // connections. Each has its own copy of anything that's created inside this call.

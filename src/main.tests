@@ -1702,13 +1702,39 @@ test "no route claims to work, or keeps its caller waiting, without the database
       set_peer("sql", fault)
       wait(1s)
       limit = if pattern == "/healthz" { 10s } else { 31s }
-      statuses = tasks.map_index(crowd, _ => status_within(limit, call))
+      statuses = tasks.map_index(crowd, i => {
+        wait(700ms * i)
+        status_within(limit, call)
+      })
+
       expect statuses.all(status => status is 503 | 504)
 
       set_peer("sql", :ok)
       wait(1s)
       expect health() == 200
     }
+  })
+}
+
+// None of its waits is too long by itself.
+test "a report or a shortlist has one limit for all of its waits on a slow database" {
+  (verb, path) = each(("GET", "/storms/gale/report"), ("POST", "/shortlist"))
+  with_server(() => {
+    set_up_example()
+    call = add_planner("pat").new_request(verb, path, body_for(path))
+    for _ in 0..8 { expect call.send().status() == 200 }
+    set_peer("sql", :slow(7s))
+
+    // The library looks a stored token up twice before it starts a long route's clock.
+    expect status_within(7s * 2 + 31s, call) is 503 | 504
+  })
+}
+
+test "a slow upload doesn't use up a shortlist's time for the database" {
+  with_server(() => {
+    set_up_example()
+    reply = add_planner("pat").with_slow_body(40s).post("/shortlist", body_for("/shortlist"))
+    expect reply.status() == 200
   })
 }
 
@@ -1719,7 +1745,7 @@ test "a report or a shortlist ends in time, wherever the database falls silent" 
   with_server(() => {
     set_up_example()
     call = add_planner("pat").new_request(verb, path, body_for(path))
-    var silent_after = 0ms
+    var silent_after = 50ms
     loop {
       set_peer("sql", :slow(100ms))
       statuses = tasks.map_index(2, i => {

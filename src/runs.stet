@@ -8,6 +8,7 @@ import server/http
 import server/verbs { Verbs }
 import ./access { Bearer, Planner }
 import ./centers { Roster }
+import ./database
 import ./names { Code }
 import ./plans { Plan }
 import ./report { Report }
@@ -16,12 +17,19 @@ import ./shortlist { Question, Shortlist }
 import ./steps { Pair }
 import ./storms { Storm }
 
+// A large and tangled region has tens of thousands of agreements to try, each in two places.
+const max_request_time = 10m
+
 pub fn add_routes(edit router: http.Router<Bearer>) {
-  // A large and tangled region has tens of thousands of agreements to try, each in two places.
-  router.with(http.Options { time_limit: 10m }, group => {
+  router.with(http.Options { time_limit: max_request_time }, group => {
     group.read("GET /storms/:code/report", run_storm)
     group.read("POST /shortlist", make_shortlist)
   })
+}
+
+// How much longer the request may wait for the database. Admitting its caller counts too.
+fn database_time_left() -> Duration {
+  database.max_wait - (max_request_time - tasks.deadline_left())
 }
 
 // ## Reports
@@ -35,8 +43,10 @@ data Run is Json {
 
 fn run_storm(planner: Planner, request: http.Request, code: Code) -> Run {
   // The snapshot ends before the work begins, so that the work holds no connection.
-  (storm, region) =
+  (storm, region) = tasks.limit_waits(database_time_left(), () => {
     db.snapshot(tx => (storms.load(planner, edit tx, code), plans.load_all(edit tx)))
+  })
+
   Run {
     storm: code,
     centers_without_plans: without_plans(region),
@@ -112,11 +122,11 @@ data Wanted is Json { storms: StormList, max_steps: StepCount, ruled_out: PairLi
 data Answer is Json { shortlist: Flat<Shortlist>, centers_without_plans: List<Text> }
 
 fn make_shortlist(planner: Planner, request: http.Request, wanted: Wanted) -> Answer {
-  (season, region) = db.snapshot(tx => {
+  (season, region) = tasks.limit_waits(database_time_left(), () => db.snapshot(tx => {
     season = storms.load_list(planner, edit tx, "storms", wanted.storms)
     check_pairs(centers.roster(edit tx), wanted.ruled_out)
     (season, plans.load_all(edit tx))
-  })
+  }))
 
   found = in_time(() => request.compute(() => shortlist.of(question_of(region, season, wanted))))
   Answer { shortlist: Flat(found), centers_without_plans: without_plans(region) }
