@@ -160,6 +160,11 @@ pub fn best(storms: [Scenario], ruled_out: Set<Pair>) -> Step? {
   size = storms[0].centers.size
   today = storms.map(storm => play(storm, routing.routes(storm)))
 
+  // The search starts from what a whole replay of today's plans would give.
+  prove today.sum(played => played.unanswered.sum()) == unanswered_in_all(storms) by {
+    prove today.map(played => played.unanswered.sum()) == storms.map(storm => unanswered_in(storm))
+  }
+
   // A harm is the calls left unanswered, the kind's rank, and the seconds of ringing. Nothing can
   // beat this one on the last two, so whatever is chosen has to save a call.
   var chosen: Step? = none, least_harm = (today.sum(played => played.unanswered.sum()), 0, 0)

@@ -55,8 +55,6 @@ proof fn nothing_helps(storms: [Scenario], ruled_out: Set<Pair>) {
     prove every storm in storms { unanswered_in(storm) <= unanswered_in(step.after(storm)) } by {
       saves_no_call(step, storm)
     }
-
-    sum_le(storms, storm => unanswered_in(storm), storm => unanswered_in(step.after(storm)))
   }
 }
 
