@@ -68,6 +68,45 @@ fn submit(
   client.put("/centers/{center}/plan", plan.finish())
 }
 
+// A storm as a planner poses it. Its figures are by center.
+data Posed {
+  name: Text = "Storm",
+  calls: List<(Text, Int)> = [],
+  closed: List<Text> = [],
+  reduced_to: List<(Text, Int)> = [],
+  max_ring_seconds: Int? = none,
+}
+
+// It has the fields that the server shows, in the same order.
+fn Posed.json(self) -> Text {
+  body = json.object()
+    .put("name", @name)
+    .put("calls", Map.of_pairs(@calls))
+    .put("closed", @closed)
+    .put("reduced_to", Map.of_pairs(@reduced_to))
+  limit = @max_ring_seconds else return body.finish()
+  body.put("max_ring_seconds", limit).finish()
+}
+
+fn pose(code: Str, storm: Posed) {
+  expect admin().put("/storms/{code}", storm.json()).status() == 204
+}
+
+fn report_on(storm: Str) -> Reply { admin().get("/storms/{storm}/report") }
+
+// The storm in README.md's example.
+const gale = Posed {
+  name: "Gale",
+  calls: [("bay", 60), ("hill", 50), ("metro", 80), ("upland", 20)],
+  closed: ["bay"],
+}
+
+fn gale_reducing(reduced_to: [(Text, Int)]) -> Posed { Posed { ..gale, reduced_to } }
+
+fn gale_with_upland(calls: Int) -> Posed {
+  Posed { ..gale, calls: gale.calls[..3] + [("upland", calls)] }
+}
+
 // ## Centers
 
 test "a center needs a planner, a plain code and a name" {
@@ -85,7 +124,7 @@ test "a center can't be deleted while a plan or a storm relies on it" {
     hill = add_manager("hill")
     expect submit(admin(), "bay", 5, ["hill"], ["hill"]).status() == 204
     expect submit(hill, "hill", 5, ["bay"], ["bay"]).status() == 204
-    expect admin().put("/storms/gale", `{"name":"Gale","calls":{"hill":9}}`).status() == 204
+    pose("gale", Posed { calls: [("hill", 9)] })
 
     expect admin().delete("/centers/hill").text_at("code") == "named_as_backup"
     expect submit(admin(), "bay", 5, [], ["hill"]).status() == 204
@@ -257,10 +296,10 @@ fn set_up_centers(name: Str) -> Customer {
     ])
   }
 
-  storm = json.object().put("name", name).object("calls", json.object().put(east, 20)).finish()
-  season: List<Text> = ["{name}-storm", "{name}-squall"]
-  for code in season { expect admin().put("/storms/{code}", storm).status() == 204 }
-  expect ask(season, ruled_out: [(east, west)]).status() == 200
+  storm = Posed { name, calls: [(east, 20)] }
+  pose("{name}-storm", storm)
+  pose("{name}-squall", Posed { ..storm, closed: [east, west], reduced_to: [(east, 1), (west, 2)] })
+  expect ask(["{name}-storm", "{name}-squall"], ruled_out: [(east, west)]).status() == 200
 
   Customer {
     people: managers,
@@ -371,6 +410,15 @@ test "a storm is kept until it's replaced or deleted" {
   })
 }
 
+test "a storm's ringing limit may be null, and it needn't close or reduce anyone" {
+  with_server(() => {
+    body = `{"name":"Calm","calls":{},"max_ring_seconds":null}`
+    expect admin().put("/storms/calm", body).status() == 204
+    expect admin().get("/storms/calm").body
+      == `{"name":"Calm","calls":{},"closed":[],"reduced_to":{}}`
+  })
+}
+
 test "a bad storm is refused" {
   with_server(() => {
     add_centers(["bay"])
@@ -393,9 +441,6 @@ test "a bad storm is refused" {
 
 // ## Reports
 
-const gale: Text =
-  `{"name":"Gale","calls":{"bay":60,"hill":50,"metro":80,"upland":20},"closed":["bay"]}`
-
 // Bay and Hill both lean on Metro, and nobody names Upland.
 fn pose_gale() {
   add_centers(["upland", "metro", "hill", "bay", "lake"])
@@ -403,13 +448,13 @@ fn pose_gale() {
   expect submit(admin(), "hill", 30, ["lake", "metro"]).status() == 204
   expect submit(admin(), "metro", 100, [], ["bay", "hill"]).status() == 204
   expect submit(admin(), "upland", 80, [], ["bay", "hill"]).status() == 204
-  expect admin().put("/storms/gale", gale).status() == 204
+  pose("gale", gale)
 }
 
 test "a report exposes a shared backup, and its advice works when it's taken" {
   with_server(() => {
     pose_gale()
-    before = admin().get("/storms/gale/report")
+    before = report_on("gale")
     expect before.int_at("offered") == 210
     expect before.int_at("answered") == 150 and before.int_at("unanswered") == 60
     expect before.json_at("centers_without_plans") == `["lake"]`
@@ -424,7 +469,7 @@ test "a report exposes a shared backup, and its advice works when it's taken" {
     expect before.int_at("best_agreement.calls_saved") == 60
 
     expect submit(add_manager("metro"), "metro", 100, ["upland"], ["bay", "hill"]).status() == 204
-    after = admin().get("/storms/gale/report")
+    after = report_on("gale")
     expect after.int_at("unanswered") == 0 and after.json_at("best_agreement") == "null"
   })
 }
@@ -437,11 +482,11 @@ test "a center whose list is full isn't advised to add to it" {
     for code in listed { expect submit(admin(), code, 0, [], ["bay"]).status() == 204 }
     expect submit(admin(), "bay", 0, listed).status() == 204
     expect submit(admin(), "upland", 50, [], ["bay"]).status() == 204
-    expect admin().put("/storms/gale", `{"name":"Gale","calls":{"bay":50}}`).status() == 204
+    pose("gale", Posed { calls: [("bay", 50)] })
 
     // Bay can't name Upland, but one of its backups can.
     expect submit(admin(), "bay", 0, listed + ["upland"]).status() == 400
-    reply = admin().get("/storms/gale/report")
+    reply = report_on("gale")
     expect reply.text_at("best_agreement.center") == "relay-00"
     expect reply.text_at("best_agreement.backup") == "upland"
     expect reply.int_at("best_agreement.calls_saved") == 50
@@ -451,7 +496,7 @@ test "a center whose list is full isn't advised to add to it" {
 test "each part of a report has its figures under the right names" {
   with_server(() => {
     pose_gale()
-    reply = admin().get("/storms/gale/report")
+    reply = report_on("gale")
     expect reply.text_at("storm") == "gale"
     expect reply.json_at("best_agreement.areas.1")
       == `{"area":"hill","unanswered_before":15,"unanswered_after":0}`
@@ -470,9 +515,8 @@ test "each part of a report has its figures under the right names" {
 test "a storm's ringing limit reaches its report" {
   with_server(() => {
     pose_gale()
-    squall = `{"name":"Squall","calls":{"bay":45},"max_ring_seconds":9}`
-    expect admin().put("/storms/squall", squall).status() == 204
-    reply = admin().get("/storms/squall/report")
+    pose("squall", Posed { calls: [("bay", 45)], max_ring_seconds: 9 })
+    reply = report_on("squall")
     expect reply.int_at("unanswered") == 5
     expect reply.text_at("areas.0.unanswered_because") == "rang_too_long"
   })
@@ -480,9 +524,9 @@ test "a storm's ringing limit reaches its report" {
 
 test "a report needs a storm, but no centers" {
   with_server(() => {
-    expect admin().get("/storms/calm/report").status() == 404
+    expect report_on("calm").status() == 404
     expect admin().put("/storms/calm", `{"name":"Calm","calls":{}}`).status() == 204
-    expect admin().get("/storms/calm/report").int_at("offered") == 0
+    expect report_on("calm").int_at("offered") == 0
   })
 }
 
@@ -505,16 +549,15 @@ fn plan_json(center: Center, codes: [Text], edit rng: random.Rng) -> Text {
 }
 
 // It names the centers in the given order, and leaves out the areas that make no calls.
-fn storm_json(scenario: Scenario, codes: [Text], order: [Int]) -> Text {
-  callers = order.filter(at => scenario.centers[at].offered > 0)
-  reductions = order.filter_map(at => (codes[at], try scenario.centers[at].reduced_to))
-  json.object()
-    .put("name", "Generated")
-    .put("calls", Map.of(callers, at => (codes[at], scenario.centers[at].offered)))
-    .put("closed", order.filter(at => scenario.centers[at].is_closed).map(at => codes[at]))
-    .put("reduced_to", Map.of_pairs(reductions))
-    .put("max_ring_seconds", scenario.max_ring_seconds)
-    .finish()
+fn storm_of(scenario: Scenario, codes: [Text], order: [Int]) -> Posed {
+  centers = scenario.centers
+  callers = order.filter(at => centers[at].offered > 0)
+  Posed {
+    calls: callers.map(at => (codes[at], Int(centers[at].offered))),
+    closed: order.filter(at => centers[at].is_closed).map(at => codes[at]),
+    reduced_to: order.filter_map(at => (codes[at], Int(try centers[at].reduced_to))),
+    max_ring_seconds: scenario.max_ring_seconds,
+  }
 }
 
 // What a center that hasn't submitted a plan counts as.
@@ -539,11 +582,9 @@ test "a region that's entered through the routes gets the report that it would i
 
     // Nothing may be left of an earlier plan or storm, or leak in from another storm.
     other = Scenario { centers: scenario.centers.reversed(), max_ring_seconds: 1 }
-    for path in ["/storms/gale", "/storms/other"] {
-      expect admin().put(path, storm_json(other, codes, order)).status() == 204
-    }
+    for code in ["gale", "other"] { pose(code, storm_of(other, codes, order)) }
+    pose("gale", storm_of(scenario, codes, order))
 
-    expect admin().put("/storms/gale", storm_json(scenario, codes, order)).status() == 204
     var unplanned = List<Text>()
     for at in order {
       if rng.below(6) == 0 {
@@ -558,7 +599,7 @@ test "a region that's entered through the routes gets the report that it would i
       expect admin().put("/centers/{codes[at]}/plan", plan).status() == 204
     }
 
-    reply = admin().get("/storms/gale/report")
+    reply = report_on("gale")
     expect json.decode<Report>(reply.body) == report.of(scenario, codes)
     expect reply.json_at("centers_without_plans") == json.encode(unplanned.sorted())
   })
@@ -580,13 +621,11 @@ fn set_up_coast() {
   set_plan("coast", 10, ["metro"])
 }
 
-fn report_on_storm(
-  calls: [(Text, Int)] = [("coast", 60), ("metro", 30)],
-  closed: [Text] = [],
-  limit: Int? = 30,
-) -> Reply {
-  pose("surge", calls, closed, limit)
-  admin().get("/storms/surge/report")
+const surge = Posed { calls: [("coast", 60), ("metro", 30)], max_ring_seconds: 30 }
+
+fn report_on_storm(storm: Posed = surge) -> Reply {
+  pose("surge", storm)
+  report_on("surge")
 }
 
 fn outline(reply: Reply) -> Text {
@@ -613,18 +652,19 @@ test "a backup is advised first if callers would hang up, and that works when it
 test "a backup goes last if that saves as many calls, though they ring for longer" {
   with_server(() => {
     set_up_coast()
-    expect outline(report_on_storm(limit: 40)) == "50 unanswered, coast adds upland last to save 50"
+    reply = report_on_storm(Posed { ..surge, max_ring_seconds: 40 })
+    expect outline(reply) == "50 unanswered, coast adds upland last to save 50"
   })
 }
 
 test "the advice counts the loss of a backup that's pushed past the ringing limit" {
   with_server(() => {
     set_up_coast()
-    calls: List<(Text, Int)> = [("coast", 60), ("metro", 10)]
+    storm = Posed { ..surge, calls: [("coast", 60), ("metro", 10)] }
     set_plan("upland", 35, [], ["coast"])
-    expect outline(report_on_storm(calls)) == "30 unanswered, coast adds upland first to save 15"
+    expect outline(report_on_storm(storm)) == "30 unanswered, coast adds upland first to save 15"
     set_plan("upland", 20, [], ["coast"])
-    expect outline(report_on_storm(calls)) == "30 unanswered, no advice"
+    expect outline(report_on_storm(storm)) == "30 unanswered, no advice"
   })
 }
 
@@ -644,7 +684,7 @@ test "the advice counts the desks that going first takes from another area" {
     set_plan("west", 35, [], ["vale"])
     set_plan("upland", 50, [], ["coast", "hill"])
 
-    reply = report_on_storm([("coast", 60), ("metro", 30), ("hill", 10), ("vale", 35)])
+    reply = report_on_storm(Posed { ..surge, calls: surge.calls + [("hill", 10), ("vale", 35)] })
     expect outline(reply) == "85 unanswered, coast adds upland first to save 40"
     expect reply.json_at("best_agreement.areas")
       == `[{"area":"coast","unanswered_before":50,"unanswered_after":9},`
@@ -673,7 +713,8 @@ test "advice that names a closed center says so" {
     for code in ["east", "west"] { set_plan(code, 25, [], ["coast"]) }
     set_plan("hub", 99, ["east", "west"], ["coast"])
 
-    expect report_on_storm([("coast", 60)], closed: ["hub"], limit: none).json_at("best_agreement")
+    reply = report_on_storm(Posed { calls: [("coast", 60)], closed: ["hub"] })
+    expect reply.json_at("best_agreement")
       == `{"center":"coast","backup":"hub","place":"last","backup_is_closed":true,`
         + `"calls_saved":50,"areas":[{"area":"coast","unanswered_before":50,"unanswered_after":0}]}`
   })
@@ -693,9 +734,8 @@ test "advice that's taken is accepted, and saves exactly the calls that it says"
           == 204
       }
 
-      storm = storm_json(scenario, codes, List.filled_by(codes.size, at => at))
-      expect admin().put("/storms/gale", storm).status() == 204
-      before = json.decode<Report>(admin().get("/storms/gale/report").body)
+      pose("gale", storm_of(scenario, codes, List.filled_by(codes.size, at => at)))
+      before = json.decode<Report>(report_on("gale").body)
       advice = before.best_agreement else continue
       places.push(advice.place.name)
 
@@ -707,8 +747,7 @@ test "advice that's taken is accepted, and saves exactly the calls that it says"
           .put("/centers/{advice.center}/plan", plan_json(center, codes, edit rng))
           .status()
         == 204
-      expect admin().get("/storms/gale/report").int_at("unanswered")
-        == before.unanswered - advice.calls_saved
+      expect report_on("gale").int_at("unanswered") == before.unanswered - advice.calls_saved
     }
 
     expect places.has("first") and places.has("last")
@@ -717,24 +756,15 @@ test "advice that's taken is accepted, and saves exactly the calls that it says"
 
 // ## Shortlists
 
-fn pose(code: Str, calls: [(Text, Int)], closed: [Text] = [], limit: Int? = none) {
-  storm = json.object()
-    .put("name", code)
-    .put("calls", Map.of_pairs(calls))
-    .put("closed", closed)
-    .put("max_ring_seconds", limit)
-  expect admin().put("/storms/{code}", storm.finish()).status() == 204
-}
-
 // Coast and Hill are swamped, and the centers with desks to spare dispatch for neither.
-fn set_up_season(limit: Int? = none) {
+fn set_up_season(max_ring_seconds: Int? = none) {
   add_centers(["coast"])
   set_plan("metro", 30, [], ["coast"])
   set_plan("coast", 10, ["metro"])
   set_plan("hill", 10)
   set_plan("upland", 50)
   set_plan("west", 25)
-  pose("gale", [("coast", 60), ("metro", 30), ("hill", 30)], limit: limit)
+  pose("gale", Posed { calls: [("coast", 60), ("metro", 30), ("hill", 30)], max_ring_seconds })
 }
 
 fn ask(storms: [Text] = ["gale"], max_steps: Int = 5, ruled_out: [(Text, Text)] = []) -> Reply {
@@ -758,21 +788,21 @@ const two_steps: Text = `{"steps":[`
 test "a shortlist helps where a report has no advice, changes nothing, and works when it's taken" {
   with_server(() => {
     set_up_season()
-    (report, plans) = (admin().get("/storms/gale/report"), admin().get("/centers"))
+    (report, plans) = (report_on("gale"), admin().get("/centers"))
     expect outline(report) == "70 unanswered, no advice"
 
     reply = add_planner("pat").post("/shortlist", `{"storms": ["gale"], "max_steps": 5}`)
     expect reply.status() == 200 and reply.body == two_steps
-    expect admin().get("/storms/gale/report").body == report.body
+    expect report_on("gale").body == report.body
     expect admin().get("/centers").body == plans.body
 
     expect submit(add_manager("coast"), "coast", 10, ["metro", "upland"], [], 20).status() == 204
     expect submit(add_manager("upland"), "upland", 50, [], ["coast"], 20).status() == 204
-    expect admin().get("/storms/gale/report").int_at("unanswered") == 20
+    expect report_on("gale").int_at("unanswered") == 20
 
     set_plan("hill", 10, ["west"])
     set_plan("west", 25, [], ["hill"])
-    expect admin().get("/storms/gale/report").int_at("unanswered") == 0
+    expect report_on("gale").int_at("unanswered") == 0
     expect ask().body
       == `{"steps":[],"storms":[{"storm":"gale","unanswered_before":0,"unanswered_after":0,`
         + `"centers_left_out":["upland","west"]}],`
@@ -848,7 +878,7 @@ test "a shortlist stops at max_steps, unless those steps answer every call" {
 
 test "a step goes first if callers would hang up" {
   with_server(() => {
-    set_up_season(limit: 30)
+    set_up_season(max_ring_seconds: 30)
     expect outline_steps(ask(max_steps: 1))
       == ["coast to upland, first and dispatching, saves 50", "20 left, max_steps"]
   })
@@ -896,8 +926,8 @@ test "a shortlist adds up the storms, and keeps them in the order asked" {
       set_plan(code, capacity)
     }
 
-    pose("gale", [("coast", 60)], closed: ["east"])
-    pose("flood", [("coast", 60)], closed: ["west"])
+    pose("gale", Posed { calls: [("coast", 60)], closed: ["east"] })
+    pose("flood", Posed { calls: [("coast", 60)], closed: ["west"] })
     reply = ask(["gale", "flood"])
     expect outline_steps(reply) == [
       "coast to inland, last and dispatching, saves 60",
@@ -924,8 +954,8 @@ test "a step isn't advised if it would take another area's desks in any of the s
     add_centers(["hill"])
     set_plan("upland", 50, [], ["hill"])
     set_plan("hill", 0, ["upland"])
-    pose("gale", [("coast", 50)])
-    pose("flood", [("coast", 10), ("hill", 50)])
+    pose("gale", Posed { calls: [("coast", 50)] })
+    pose("flood", Posed { calls: [("coast", 10), ("hill", 50)] })
     expect outline_steps(ask(["gale"]))
       == ["coast to upland, last and dispatching, saves 50", "0 left, all_answered"]
 
@@ -941,12 +971,12 @@ test "a step isn't advised if it would take another area's desks in any of the s
 
 test "a shortlist needs no centers, and names those without plans" {
   with_server(() => {
-    pose("gale", [])
+    pose("gale", Posed {})
     expect outline_steps(ask()) == ["0 left, all_answered"]
 
     add_centers(["lake", "bay"])
     set_plan("upland", 50)
-    pose("gale", [("bay", 5)])
+    pose("gale", Posed { calls: [("bay", 5)] })
     reply = ask()
     expect outline_steps(reply)[0] == "bay to upland, last and dispatching, saves 5"
     expect reply.json_at("centers_without_plans") == `["bay","lake"]`
@@ -971,7 +1001,7 @@ fn take_step(step: shortlist.Advice) {
 // By storm and area.
 fn reported_unanswered(storms: [Text]) -> Map<(Text, Text), Int> {
   Map.of_pairs(storms.flat_map(storm => {
-    areas = json.decode<Report>(admin().get("/storms/{storm}/report").body).areas
+    areas = json.decode<Report>(report_on(storm).body).areas
     areas.map(area => ((storm, area.area), area.unanswered))
   }))
 }
@@ -994,7 +1024,7 @@ test "steps that are taken in order are accepted, and after each the reports are
       areas = List.filled_by(codes.size, area => area)
       var left_out = Map<Text, List<Text>>()
       for at, storm in season.storms {
-        expect admin().put("/storms/{storms[at]}", storm_json(storm, codes, areas)).status() == 204
+        pose(storms[at], storm_of(storm, codes, areas))
         silent = areas.filter(area => storm.centers[area].offered == 0)
         left_out[storms[at]] = silent.map(area => codes[area])
       }
@@ -1055,51 +1085,46 @@ fn set_up_example() {
   expect submit(admin(), "hill", 30, ["metro"], [], 15).status() == 204
   set_plan("metro", 100, [], ["bay", "hill"])
   set_plan("upland", 80, [], ["bay", "hill"])
-  expect admin().put("/storms/gale", gale).status() == 204
+  pose("gale", gale)
 }
-
-// The gale, with these reductions.
-fn ice_json(reduced_to: Str) -> Text { gale.trim_suffix("}") + `,"reduced_to":` + reduced_to + "}" }
-
-fn pose_ice(reduced_to: Str) {
-  expect admin().put("/storms/ice", ice_json(reduced_to)).status() == 204
-}
-
-fn ice_report() -> Reply { admin().get("/storms/ice/report") }
 
 test "a storm shows its own reductions, until it's put again without them" {
   with_server(() => {
     set_up_example()
-    pose_ice(`{"metro":90}`)
-    expect admin().get("/storms/ice").body == ice_json(`{"metro":90}`)
-    expect admin().get("/storms/gale").body == ice_json("\{}")
+    pose("ice", gale_reducing([("metro", 90)]))
+    expect admin().get("/storms/ice").body == gale_reducing([("metro", 90)]).json()
+    expect admin().get("/storms/gale").body == gale.json()
 
-    pose_ice(`{"upland":10000000,"bay":0}`)
-    expect admin().get("/storms/ice").body == ice_json(`{"bay":0,"upland":10000000}`)
+    pose("ice", gale_reducing([("upland", 10_000_000), ("bay", 0)]))
+    expect admin().get("/storms/ice").body
+      == gale_reducing([("bay", 0), ("upland", 10_000_000)]).json()
 
-    expect admin().put("/storms/ice", gale).status() == 204
-    expect admin().get("/storms/ice").body == ice_json("\{}")
-    expect ice_report().int_at("unanswered") == 60
+    without = gale.json().replace(`,"reduced_to":{}`, "")
+    expect not without.contains("reduced_to")
+    expect admin().put("/storms/ice", without).status() == 204
+    expect admin().get("/storms/ice").body == gale.json()
+    expect report_on("ice").int_at("unanswered") == 60
   })
 }
 
 test "a bad reduction is refused, and changes nothing" {
   with_server(() => {
     set_up_example()
-    pose_ice(`{"metro":90}`)
+    pose("ice", gale_reducing([("metro", 90)]))
+    good = gale_reducing([("hill", 1), ("metro", 90)]).json()
     for figure in ["-1", "1.5", "10000001", "null", `"5"`, `5,"metro":6`] {
-      reply = admin().put("/storms/ice", ice_json(`{"hill":1,"metro":` + figure + "}"))
+      reply = admin().put("/storms/ice", good.replace("90", figure))
       expect reply.status() == 400 and reply.text_at("field") == "reduced_to.metro"
     }
 
     for center in ["nope", "Metro"] {
-      reply = admin().put("/storms/ice", ice_json(json.object().put(center, 5).finish()))
+      reply = admin().put("/storms/ice", gale_reducing([(center, 5)]).json())
       expect reply.status() == 400 and reply.text_at("code") == "unknown_center"
       expect reply.text_at("field") == "reduced_to.{center}"
     }
 
-    expect admin().get("/storms/ice").body == ice_json(`{"metro":90}`)
-    expect ice_report().int_at("unanswered") == 70
+    expect admin().get("/storms/ice").body == gale_reducing([("metro", 90)]).json()
+    expect report_on("ice").int_at("unanswered") == 70
   })
 }
 
@@ -1107,13 +1132,13 @@ test "a center can't be deleted while a storm reduces it" {
   with_server(() => {
     set_up_example()
     set_plan("west", 10)
-    pose_ice(`{"west":5}`)
+    pose("ice", gale_reducing([("west", 5)]))
     reply = admin().delete("/centers/west")
     expect reply.status() == 409 and reply.text_at("code") == "named_by_storm"
 
     // It isn't added to `calls`, where it would stay if a planner edited what's shown.
-    expect admin().get("/storms/ice").body == ice_json(`{"west":5}`)
-    pose_ice("\{}")
+    expect admin().get("/storms/ice").body == gale_reducing([("west", 5)]).json()
+    pose("ice", gale)
     expect admin().delete("/centers/west").status() == 204
   })
 }
@@ -1127,7 +1152,7 @@ test "when a center is deleted and reduced at once, only one of those happens" {
     statuses = tasks.map_index(2, i => {
       if i == late { wait(delay) }
       if i == 0 {
-        admin().put("/storms/ice", ice_json(`{"west":5}`)).status()
+        admin().put("/storms/ice", gale_reducing([("west", 5)]).json()).status()
       } else {
         admin().delete("/centers/west").status()
       }
@@ -1148,7 +1173,7 @@ test "a storm that was stored before there were reductions has none" {
   test_db.run(main, database.Migrations.steps[..6], inserts: inserts, () => {
     expect admin().get("/storms/gale").body
       == `{"name":"Gale","calls":{"bay":60,"hill":0},"closed":["hill"],"reduced_to":{}}`
-    reply = admin().get("/storms/gale/report")
+    reply = report_on("gale")
     expect reply.int_at("unanswered") == 20
 
     // The 0 that it was given for its closed center stays, so that one isn't left out.
@@ -1164,10 +1189,10 @@ fn unanswered_by_area(reply: Reply) -> List<Int> {
 test "a reduced center has less room for overflow, and no plan or other storm changes" {
   with_server(() => {
     set_up_example()
-    (gale_before, plans) = (admin().get("/storms/gale/report"), admin().get("/centers"))
-    pose_ice(`{"metro":90}`)
+    (gale_before, plans) = (report_on("gale"), admin().get("/centers"))
+    pose("ice", gale_reducing([("metro", 90)]))
 
-    reply = ice_report()
+    reply = report_on("ice")
     expect reply.int_at("unanswered") == 70 and unanswered_by_area(reply) == [53, 17, 0, 0]
     expect reply.json_at("centers.2")
       == `{"center":"metro","is_closed":false,"capacity":100,"reduced_to":90,"own_calls":80,`
@@ -1178,7 +1203,7 @@ test "a reduced center has less room for overflow, and no plan or other storm ch
         + `"arrived":80,"turned_away":70}]`
 
     expect gale_before.int_at("unanswered") == 60
-    expect admin().get("/storms/gale/report").body == gale_before.body
+    expect report_on("gale").body == gale_before.body
     expect admin().get("/centers").body == plans.body
   })
 }
@@ -1186,8 +1211,8 @@ test "a reduced center has less room for overflow, and no plan or other storm ch
 test "a center that's reduced below its own calls answers no overflow" {
   with_server(() => {
     set_up_example()
-    pose_ice(`{"metro":50}`)
-    reply = ice_report()
+    pose("ice", gale_reducing([("metro", 50)]))
+    reply = report_on("ice")
     expect reply.int_at("unanswered") == 110 and unanswered_by_area(reply) == [60, 20, 30, 0]
     expect reply.int_at("centers.2.own_calls") == 50
     expect reply.int_at("centers.2.overflow_calls") == 0
@@ -1197,13 +1222,13 @@ test "a center that's reduced below its own calls answers no overflow" {
 test "the advice only counts on the desks that a reduced backup has left" {
   with_server(() => {
     set_up_example()
-    pose_ice(`{"upland":45}`)
-    reply = ice_report()
+    pose("ice", gale_reducing([("upland", 45)]))
+    reply = report_on("ice")
     expect outline(reply) == "60 unanswered, bay adds upland last to save 25"
     expect reply.int_at("centers.3.spare") == 25
 
-    pose_ice(`{"upland":0}`)
-    emptied = ice_report()
+    pose("ice", gale_reducing([("upland", 0)]))
+    emptied = report_on("ice")
     expect outline(emptied) == "80 unanswered, no advice"
     expect unanswered_by_area(emptied) == [45, 15, 0, 20]
     expect emptied.json_at("centers.3")
@@ -1215,8 +1240,8 @@ test "the advice only counts on the desks that a reduced backup has left" {
 test "a reduction doesn't open a closed center, or add desks to a plan" {
   with_server(() => {
     set_up_example()
-    pose_ice(`{"bay":30,"metro":150}`)
-    reply = ice_report()
+    pose("ice", gale_reducing([("bay", 30), ("metro", 150)]))
+    reply = report_on("ice")
     expect outline(reply) == "60 unanswered, metro adds upland last to save 60"
     expect reply.json_at("centers.0")
       == `{"center":"bay","is_closed":true,"capacity":40,"reduced_to":30,"own_calls":0,`
@@ -1227,14 +1252,14 @@ test "a reduction doesn't open a closed center, or add desks to a plan" {
 
     // The figure begins to count once the plan has more.
     set_plan("metro", 200, [], ["bay", "hill"])
-    expect ice_report().int_at("unanswered") == 10
+    expect report_on("ice").int_at("unanswered") == 10
   })
 }
 
 test "a shortlist only counts a reduction in its own storm" {
   with_server(() => {
     set_up_example()
-    pose_ice(`{"upland":45}`)
+    pose("ice", gale_reducing([("upland", 45)]))
     expect ask(["gale", "ice"], 1).body
       == `{"steps":[`
         + `{"center":"metro","backup":"upland","place":"last","new_dispatch":false,"calls_saved":85,`
@@ -1257,10 +1282,9 @@ test "a backup that's reduced to 0 isn't called closed, in a report or a shortli
     set_plan("coast", 10)
     for code in ["east", "west"] { set_plan(code, 25, [], ["coast"]) }
     set_plan("hub", 99, ["east", "west"], ["coast"])
-    ice = `{"name":"Ice","calls":{"coast":60},"reduced_to":{"hub":0}}`
-    expect admin().put("/storms/ice", ice).status() == 204
+    pose("ice", Posed { calls: [("coast", 60)], reduced_to: [("hub", 0)] })
 
-    reply = ice_report()
+    reply = report_on("ice")
     expect outline(reply) == "50 unanswered, coast adds hub last to save 50"
     expect reply.json_at("best_agreement.backup_is_closed") == "false"
 
@@ -1272,22 +1296,21 @@ test "a backup that's reduced to 0 isn't called closed, in a report or a shortli
 
 // ## Centers that a storm leaves out
 
-const busy_calls: List<(Text, Int)> = [("bay", 60), ("hill", 50), ("metro", 80), ("upland", 80)]
-
 test "a report and a shortlist name a center that was added after the storm was posed" {
   with_server(() => {
     set_up_example()
-    pose("busy", busy_calls, ["bay"])
-    before = admin().get("/storms/busy/report")
+    busy = gale_with_upland(calls: 80)
+    pose("busy", busy)
+    before = report_on("busy")
     expect outline(before) == "60 unanswered, no advice"
     expect before.json_at("centers_left_out") == "[]"
 
     set_plan("west", 100, [], ["bay", "hill"])
-    after = admin().get("/storms/busy/report")
+    after = report_on("busy")
     expect outline(after) == "60 unanswered, metro adds west last to save 60"
     expect after.json_at("centers_left_out") == `["west"]`
 
-    pose("full", busy_calls + [("west", 100)], ["bay"])
+    pose("full", Posed { ..busy, calls: busy.calls + [("west", 100)] })
     listed = ask(["busy", "full"], 1)
     expect outline_steps(listed) == ["metro to west, last, saves 60", "60 left, max_steps"]
     expect listed.json_at("storms")
@@ -1295,8 +1318,8 @@ test "a report and a shortlist name a center that was added after the storm was 
         + `"centers_left_out":["west"]},`
         + `{"storm":"full","unanswered_before":60,"unanswered_after":60,"centers_left_out":[]}]`
 
-    pose("busy", busy_calls + [("west", 0)], ["bay"])
-    idle = admin().get("/storms/busy/report")
+    pose("busy", Posed { ..busy, calls: busy.calls + [("west", 0)] })
+    idle = report_on("busy")
     expect outline(idle) == outline(after) and idle.json_at("centers_left_out") == "[]"
   })
 }
@@ -1304,12 +1327,16 @@ test "a report and a shortlist name a center that was added after the storm was 
 test "a center that's only closed or reduced is left out, but the storm still names it" {
   with_server(() => {
     set_up_example()
-    ice = `{"name":"Ice","calls":{"hill":50,"metro":80},"closed":["bay"],`
-      + `"reduced_to":{"upland":45}}`
-    expect admin().put("/storms/ice", ice).status() == 204
-    expect admin().get("/storms/ice").body == ice
+    ice = Posed {
+      calls: [("hill", 50), ("metro", 80)],
+      closed: ["bay"],
+      reduced_to: [("upland", 45)],
+    }
 
-    reply = ice_report()
+    pose("ice", ice)
+    expect admin().get("/storms/ice").body == ice.json()
+
+    reply = report_on("ice")
     expect reply.int_at("offered") == 130 and reply.int_at("unanswered") == 0
     expect reply.json_at("centers_left_out") == `["bay","upland"]`
 
@@ -1319,25 +1346,17 @@ test "a center that's only closed or reduced is left out, but the storm still na
   })
 }
 
-// What a planner said of one center in one storm.
-data Mention { calls: Calls?, is_closed: Bool, reduced_to: Calls? }
-
-fn draw_mention(edit rng: random.Rng) -> Mention {
-  figures: List<Calls?> = [none, 0, 7]
-  Mention {
-    calls: figures[rng.below(3)],
-    is_closed: rng.below(2) == 0,
-    reduced_to: figures[rng.below(3)],
+// Each center may be closed, and its calls and its reduction may each be left out, 0 or more.
+fn draw_storm(centers: [Text], edit rng: random.Rng) -> Posed {
+  figures: List<Int?> = [none, 0, 7]
+  var storm = Posed {}
+  for code in centers {
+    if figures[rng.below(3)] is some(calls) { storm.calls.push((code, calls)) }
+    if rng.below(2) == 0 { storm.closed.push(code) }
+    if figures[rng.below(3)] is some(left) { storm.reduced_to.push((code, left)) }
   }
-}
 
-fn pose_mentions(storm: Str, said: Map<Text, Mention>) {
-  body = json.object()
-    .put("name", storm)
-    .put("calls", Map.of_pairs(said.filter_map((code, of) => (code, try of.calls))))
-    .put("closed", said.keys().filter(code => said[code].is_closed))
-    .put("reduced_to", Map.of_pairs(said.filter_map((code, of) => (code, try of.reduced_to))))
-  expect admin().put("/storms/{storm}", body.finish()).status() == 204
+  storm
 }
 
 // Centers are added in any order, and after each, one of the storms is posed again.
@@ -1347,22 +1366,22 @@ test "a center's calls are either the planner's figure, or it's named as left ou
     var rng = random.new(seed), codes = copy awkward_codes
     rng.shuffle(edit codes)
     storms: List<Text> = ["surge", "gale"]
-    var said = storms.map(_ => Map<Text, Mention>())
-    for storm in storms { pose(storm, []) }
+    var said = storms.map(_ => Posed {})
+    for storm in storms { pose(storm, Posed {}) }
 
     for at, added in codes {
       if rng.below(2) == 0 { add_centers([added]) } else { set_plan(added, 5) }
       centers = codes[..at + 1].sorted()
       posed = rng.below(2)
-      for code in centers { said[posed][code] = draw_mention(edit rng) }
-      pose_mentions(storms[posed], said[posed])
+      said[posed] = draw_storm(centers, edit rng)
+      pose(storms[posed], said[posed])
 
       listed = ask(storms, 1)
       for which, storm in storms {
-        reply = admin().get("/storms/{storm}/report")
+        reply = report_on(storm)
         var left_out = List<Text>()
         for area, code in centers {
-          given = said[which].get(code)?.calls
+          given = Map.of_pairs(said[which].calls).get(code)
           if given is none { left_out.push(code) }
           expect reply.int_at("areas.{area}.offered") == (given else 0)
         }
@@ -1394,10 +1413,10 @@ test "taking the advice doesn't undo a change that a manager made after the plan
     expect submit_metro(with_tag(admin(), kept), 100, ["upland"]) == 412
     plan = admin().get("/centers/metro")
     expect plan.int_at("capacity") == 50 and plan.json_at("backups") == "[]"
-    expect admin().get("/storms/gale/report").int_at("unanswered") == 110
+    expect report_on("gale").int_at("unanswered") == 110
 
     expect submit_metro(with_tag(admin(), plan.header("etag")), 50, ["upland"]) == 204
-    expect admin().get("/storms/gale/report").int_at("unanswered") == 50
+    expect report_on("gale").int_at("unanswered") == 50
   })
 }
 
@@ -1658,7 +1677,7 @@ test "the health check fails while the database is unreachable or silent, and th
     set_peer("sql", :ok)
     wait(1s)
     expect health() == 200
-    expect admin().get("/storms/gale/report").int_at("unanswered") == 60
+    expect report_on("gale").int_at("unanswered") == 60
   })
 }
 
