@@ -32,25 +32,32 @@ fn with_token(name: Str, token: Str) -> TestClient {
 
 fn admin() -> TestClient { with_token("admin", admin_token) }
 
-fn add_centers(codes: [Str]) {
+fn add_centers(codes: [Text]) {
   for code in codes {
     expect admin().put("/centers/{code}", json.object().put("name", code).finish()).status() == 204
   }
 }
 
-fn add_account(name: Str, body: Str) -> TestClient {
-  id = admin().post("/accounts", body).int_at("id")
-  with_token(name, admin().post("/accounts/{id}/token", "").text_at("token"))
+// Returns its id. It's a manager's if it has a center, and otherwise a planner's.
+fn add_account(planner: TestClient, name: Str, center: Text? = none) -> Int {
+  role = if center is none { "planner" } else { "manager" }
+  account = json.object().put("name", name).put("role", role)
+  body = if center is some(code) { account.put("center", code) } else { account }
+  reply = planner.post("/accounts", body.finish())
+  expect reply.status() == 201
+  reply.int_at("id")
+}
+
+// Returns a client that holds the new token.
+fn issue_token(issuer: TestClient, id: Int) -> TestClient {
+  with_token("account {id}", issuer.post("/accounts/{id}/token", "").text_at("token"))
 }
 
 fn add_manager(center: Str) -> TestClient {
-  body = json.object().put("name", center).put("role", "manager").put("center", center).finish()
-  add_account(center, body)
+  issue_token(admin(), add_account(admin(), center, center))
 }
 
-fn add_planner(name: Str) -> TestClient {
-  add_account(name, json.object().put("name", name).put("role", "planner").finish())
-}
+fn add_planner(name: Str) -> TestClient { issue_token(admin(), add_account(admin(), name)) }
 
 fn submit(
   client: TestClient,
@@ -58,7 +65,7 @@ fn submit(
   capacity: Int,
   backups: [Text] = [],
   dispatches_for: [Text] = [],
-  ring_seconds: Int = 10,
+  ring_seconds: Int = 20,
 ) -> Reply {
   plan = json.object()
     .put("capacity", capacity)
@@ -66,6 +73,18 @@ fn submit(
     .put("backups", backups)
     .put("dispatches_for", dispatches_for)
   client.put("/centers/{center}/plan", plan.finish())
+}
+
+// Adds the center if it's new, and has the admin submit its plan.
+fn set_plan(
+  center: Str,
+  capacity: Int,
+  backups: [Text] = [],
+  dispatches_for: [Text] = [],
+  ring_seconds: Int = 20,
+) {
+  add_centers([center])
+  expect submit(admin(), center, capacity, backups, dispatches_for, ring_seconds).status() == 204
 }
 
 // A storm as a planner poses it. Its figures are by center.
@@ -105,6 +124,16 @@ fn gale_reducing(reduced_to: [(Text, Int)]) -> Posed { Posed { ..gale, reduced_t
 
 fn gale_with_upland(calls: Int) -> Posed {
   Posed { ..gale, calls: gale.calls[..3] + [("upland", calls)] }
+}
+
+// README.md's example. Bay and Hill both lean on Metro, and nobody names Upland.
+fn set_up_example() {
+  add_centers(["upland", "metro", "hill", "bay"])  // Answers mustn't come in this order.
+  set_plan("bay", 40, ["metro"], ring_seconds: 15)
+  set_plan("hill", 30, ["metro"], ring_seconds: 15)
+  set_plan("metro", 100, [], ["bay", "hill"])
+  set_plan("upland", 80, [], ["bay", "hill"])
+  pose("gale", gale)
 }
 
 // ## Centers
@@ -171,9 +200,7 @@ test "a manager has a center, and a planner has none" {
       expect admin().post("/accounts", body).status() == 400
     }
 
-    id = admin().post("/accounts", `{"name":"Pat","role":"planner"}`).int_at("id")
-    pat = with_token("pat", admin().post("/accounts/{id}/token", "").text_at("token"))
-    expect pat.get("/accounts").json_at("items")
+    expect add_planner("Pat").get("/accounts").json_at("items")
       == `[{"id":1,"name":"Pat","role":"planner","token_issued_by":"admin"}]`
   })
 }
@@ -194,8 +221,8 @@ test "only planners hand out tokens, and one ends when it's replaced or its acco
 test "a token outlasts the planner who issued it, until it's replaced" {
   with_server(() => {
     pat = add_planner("pat")
-    id = pat.post("/accounts", `{"name":"Sam","role":"planner"}`).int_at("id")
-    sam = with_token("sam", pat.post("/accounts/{id}/token", "").text_at("token"))
+    id = add_account(pat, "Sam")
+    sam = issue_token(pat, id)
 
     expect admin().delete("/accounts/1").status() == 204
     expect pat.get("/accounts").status() == 401 and sam.get("/accounts").status() == 200
@@ -262,7 +289,8 @@ test "no route serves a request whose token has ended since it began" {
 
 test "a manager can do none of a planner's jobs" {
   with_server(() => {
-    pose_gale()
+    set_up_example()
+    add_centers(["lake"])
     lake = add_manager("lake")
     for path in ["/accounts", "/storms", "/storms/gale", "/storms/gale/report"] {
       expect lake.get(path).status() == 403
@@ -441,25 +469,20 @@ test "a bad storm is refused" {
 
 // ## Reports
 
-// Bay and Hill both lean on Metro, and nobody names Upland.
-fn pose_gale() {
-  add_centers(["upland", "metro", "hill", "bay", "lake"])
-  expect submit(admin(), "bay", 40, ["metro"]).status() == 204
-  expect submit(admin(), "hill", 30, ["lake", "metro"]).status() == 204
-  expect submit(admin(), "metro", 100, [], ["bay", "hill"]).status() == 204
-  expect submit(admin(), "upland", 80, [], ["bay", "hill"]).status() == 204
-  pose("gale", gale)
-}
-
 test "a report exposes a shared backup, and its advice works when it's taken" {
   with_server(() => {
-    pose_gale()
+    set_up_example()
+
+    // Lake has no plan, so it doesn't dispatch for Hill, whose calls skip it.
+    add_centers(["lake"])
+    set_plan("hill", 30, ["lake", "metro"], ring_seconds: 15)
+
     before = report_on("gale")
     expect before.int_at("offered") == 210
     expect before.int_at("answered") == 150 and before.int_at("unanswered") == 60
     expect before.json_at("centers_without_plans") == `["lake"]`
     expect before.json_at("areas.1.hops.1")
-      == `{"round":1,"center":"metro","ring_seconds":10,"arrived":20,"answered":5}`
+      == `{"round":1,"center":"metro","ring_seconds":15,"arrived":20,"answered":5}`
     expect before.text_at("areas.1.unanswered_because") == "no_backup_left"
     expect before.json_at("shared_backups.0.areas") == `["bay","hill"]`
     expect before.text_at("best_agreement.center") == "metro"
@@ -477,11 +500,10 @@ test "a report exposes a shared backup, and its advice works when it's taken" {
 test "a center whose list is full isn't advised to add to it" {
   with_server(() => {
     listed = List.filled_by(20, rank => "relay-{rank.zero_pad(2)}")
-    add_centers(["bay", "upland"])
-    add_centers(listed.map(code => code[..]))
-    for code in listed { expect submit(admin(), code, 0, [], ["bay"]).status() == 204 }
-    expect submit(admin(), "bay", 0, listed).status() == 204
-    expect submit(admin(), "upland", 50, [], ["bay"]).status() == 204
+    add_centers(["bay"])
+    for code in listed { set_plan(code, 0, [], ["bay"]) }
+    set_plan("bay", 0, listed)
+    set_plan("upland", 50, [], ["bay"])
     pose("gale", Posed { calls: [("bay", 50)] })
 
     // Bay can't name Upland, but one of its backups can.
@@ -495,7 +517,8 @@ test "a center whose list is full isn't advised to add to it" {
 
 test "each part of a report has its figures under the right names" {
   with_server(() => {
-    pose_gale()
+    set_up_example()
+    add_centers(["lake"])
     reply = report_on("gale")
     expect reply.text_at("storm") == "gale"
     expect reply.json_at("best_agreement.areas.1")
@@ -514,8 +537,8 @@ test "each part of a report has its figures under the right names" {
 
 test "a storm's ringing limit reaches its report" {
   with_server(() => {
-    pose_gale()
-    pose("squall", Posed { calls: [("bay", 45)], max_ring_seconds: 9 })
+    set_up_example()
+    pose("squall", Posed { calls: [("bay", 45)], max_ring_seconds: 14 })
     reply = report_on("squall")
     expect reply.int_at("unanswered") == 5
     expect reply.text_at("areas.0.unanswered_because") == "rang_too_long"
@@ -533,19 +556,16 @@ test "a report needs a storm, but no centers" {
 // In order of their bytes. A locale that skips hyphens, or reads numbers, would differ.
 const awkward_codes: List<Text> = ["-z", "10", "9", "a", "a-c", "a0", "ab", "b"]
 
-fn plan_json(center: Center, codes: [Text], edit rng: random.Rng) -> Text {
+// Submits a generated center's plan, with its areas in any order.
+fn submit_generated(code: Str, center: Center, codes: [Text], edit rng: random.Rng) {
   var areas = List<Text>()
-  for area, code in codes {
-    if center.dispatches_for[area] { areas.push(code) }
+  for area, home in codes {
+    if center.dispatches_for[area] { areas.push(home) }
   }
 
   rng.shuffle(edit areas)
-  json.object()
-    .put("capacity", center.capacity)
-    .put("ring_seconds", center.ring_seconds)
-    .put("backups", center.backups.map(backup => codes[backup]))
-    .put("dispatches_for", areas)
-    .finish()
+  backups = center.backups.map(backup => codes[backup])
+  expect submit(admin(), code, center.capacity, backups, areas, center.ring_seconds).status() == 204
 }
 
 // It names the centers in the given order, and leaves out the areas that make no calls.
@@ -578,7 +598,7 @@ test "a region that's entered through the routes gets the report that it would i
     codes = awkward_codes[..size]
     var order = List.filled_by(size, at => at)
     rng.shuffle(edit order)
-    add_centers(order.map(at => codes[at][..]))
+    add_centers(order.map(at => codes[at]))
 
     // Nothing may be left of an earlier plan or storm, or leak in from another storm.
     other = Scenario { centers: scenario.centers.reversed(), max_ring_seconds: 1 }
@@ -595,8 +615,7 @@ test "a region that's entered through the routes gets the report that it would i
 
       others = codes.filter(code => code != codes[at])
       expect submit(admin(), codes[at], 99, others, codes).status() == 204
-      plan = plan_json(scenario.centers[at], codes, edit rng)
-      expect admin().put("/centers/{codes[at]}/plan", plan).status() == 204
+      submit_generated(codes[at], scenario.centers[at], codes, edit rng)
     }
 
     reply = report_on("gale")
@@ -606,12 +625,6 @@ test "a region that's entered through the routes gets the report that it would i
 }
 
 // ## Where a backup goes
-
-// Adds a center that rings for 20 seconds, or replaces its plan.
-fn set_plan(center: Str, capacity: Int, backups: [Text] = [], dispatches_for: [Text] = []) {
-  add_centers([center])
-  expect submit(admin(), center, capacity, backups, dispatches_for, 20).status() == 204
-}
 
 // Coast's callers ring at Metro, which is full, and would hang up before they got any further.
 fn set_up_coast() {
@@ -644,7 +657,7 @@ test "a backup is advised first if callers would hang up, and that works when it
       == `{"center":"coast","backup":"upland","place":"first","backup_is_closed":false,`
         + `"calls_saved":50,"areas":[{"area":"coast","unanswered_before":50,"unanswered_after":0}]}`
 
-    expect submit(add_manager("coast"), "coast", 10, ["upland", "metro"], [], 20).status() == 204
+    expect submit(add_manager("coast"), "coast", 10, ["upland", "metro"]).status() == 204
     expect outline(report_on_storm()) == "0 unanswered, no advice"
   })
 }
@@ -724,15 +737,12 @@ test "advice that's taken is accepted, and saves exactly the calls that it says"
   set_time_limit(120s)
   with_server(() => {
     codes = samples.codes[..6]
-    add_centers(codes.map(code => code[..]))
+    add_centers(codes)
     var rng = random.new(0), places = List<Text>()
     for seed in 0..200 {
       scenario = samples.generated(u64(seed))
       if scenario.centers.size != codes.size { continue }
-      for at, center in scenario.centers {
-        expect admin().put("/centers/{codes[at]}/plan", plan_json(center, codes, edit rng)).status()
-          == 204
-      }
+      for at, center in scenario.centers { submit_generated(codes[at], center, codes, edit rng) }
 
       pose("gale", storm_of(scenario, codes, List.filled_by(codes.size, at => at)))
       before = json.decode<Report>(report_on("gale").body)
@@ -743,10 +753,7 @@ test "advice that's taken is accepted, and saves exactly the calls that it says"
       backup = codes.find(advice.backup) else panic("the advice names a backup")
       var center = copy scenario.centers[at]
       center.backups.insert(if advice.place is :first { 0 } else { center.backups.size }, backup)
-      expect admin()
-          .put("/centers/{advice.center}/plan", plan_json(center, codes, edit rng))
-          .status()
-        == 204
+      submit_generated(advice.center, center, codes, edit rng)
       expect report_on("gale").int_at("unanswered") == before.unanswered - advice.calls_saved
     }
 
@@ -796,8 +803,8 @@ test "a shortlist helps where a report has no advice, changes nothing, and works
     expect report_on("gale").body == report.body
     expect admin().get("/centers").body == plans.body
 
-    expect submit(add_manager("coast"), "coast", 10, ["metro", "upland"], [], 20).status() == 204
-    expect submit(add_manager("upland"), "upland", 50, [], ["coast"], 20).status() == 204
+    expect submit(add_manager("coast"), "coast", 10, ["metro", "upland"]).status() == 204
+    expect submit(add_manager("upland"), "upland", 50, [], ["coast"]).status() == 204
     expect report_on("gale").int_at("unanswered") == 20
 
     set_plan("hill", 10, ["west"])
@@ -1010,14 +1017,13 @@ test "steps that are taken in order are accepted, and after each the reports are
   set_time_limit(120s)
   with_server(() => {
     codes = awkward_codes[..6]
-    add_centers(codes.map(code => code[..]))
+    add_centers(codes)
     var rng = random.new(0), kinds = Set<(Text, Bool)>()
     for seed in 0..200 {
       season = samples.season(u64(seed))
       if season.storms[0].centers.size != codes.size { continue }
       for at, center in season.storms[0].centers {
-        plan = plan_json(center, codes, edit rng)
-        expect admin().put("/centers/{codes[at]}/plan", plan).status() == 204
+        submit_generated(codes[at], center, codes, edit rng)
       }
 
       storms = List.filled_by(season.storms.size, at => "storm-{9 - at}")
@@ -1077,16 +1083,6 @@ test "a shortlist sees the region at one moment, while a center that it names is
 }
 
 // ## Short-handed centers
-
-// The example in README.md.
-fn set_up_example() {
-  add_centers(["bay", "hill", "metro", "upland"])
-  expect submit(admin(), "bay", 40, ["metro"], [], 15).status() == 204
-  expect submit(admin(), "hill", 30, ["metro"], [], 15).status() == 204
-  set_plan("metro", 100, [], ["bay", "hill"])
-  set_plan("upland", 80, [], ["bay", "hill"])
-  pose("gale", gale)
-}
 
 test "a storm shows its own reductions, until it's put again without them" {
   with_server(() => {
@@ -1399,7 +1395,7 @@ fn tag_of(center: Str) -> Text { admin().get("/centers/{center}").header("etag")
 
 // Returns the status. The rest of Metro's plan is as in the example.
 fn submit_metro(client: TestClient, capacity: Int, backups: [Text] = []) -> Int {
-  submit(client, "metro", capacity, backups, ["bay", "hill"], 20).status()
+  submit(client, "metro", capacity, backups, ["bay", "hill"]).status()
 }
 
 fn with_tag(client: TestClient, tag: Str) -> TestClient { client.with_header("if-match", tag) }
@@ -1509,7 +1505,7 @@ test "a tag is accepted just while its plan is as it was read, whatever else hap
   set_time_limit(120s)
   with_server(() => {
     codes: List<Text> = ["bay", "hill", "metro"]
-    add_centers(codes.map(code => code[..]))
+    add_centers(codes)
     var rng = random.new(seed), editions = Map.of(codes, code => (code, 0))
     var tags = List<(Text, Seen)>()
     for turn in 0..30 {
@@ -1554,18 +1550,11 @@ test "a tag is accepted just while its plan is as it was read, whatever else hap
 
 // ## Who issued a token
 
-fn issue_token(issuer: TestClient, id: Int) -> TestClient {
-  with_token("account {id}", issuer.post("/accounts/{id}/token", "").text_at("token"))
-}
-
 test "an account shows who issued its token, even after they're deleted" {
   with_server(() => {
     set_up_example()
     pat = add_planner("Pat")
-    for center in ["bay", "hill"] {
-      body = json.object().put("name", center).put("role", "manager").put("center", center)
-      expect pat.post("/accounts", body.finish()).status() == 201
-    }
+    for center in ["bay", "hill"] { _ = add_account(pat, center, center) }
 
     seen = issue_token(pat, 2)
     expect admin().get("/accounts").json_at("items")
@@ -1624,7 +1613,7 @@ test "each token that works is listed under the planner who was shown it" (seed:
       issuers = [callers[rng.below(callers.size)], callers[rng.below(callers.size)]]
       caller = issuers[0].1
       if ids.is_empty() or rng.below(4) == 0 {
-        ids.push(caller.post("/accounts", `{"name":"Pat","role":"planner"}`).int_at("id"))
+        ids.push(add_account(caller, "Pat"))
       } else if rng.below(5) == 0 {
         expect caller.delete("/accounts/{ids.remove(rng.below(ids.size))}").status() == 204
       } else {
