@@ -18,28 +18,42 @@ import ./shortlist { Shortlist }
 
 with scenarios
 
+// ## The server
+
 const admin_token: Str = "the admin's token for tests"
 
-// The test database accepts any client, so its password is empty.
-with Keys, KeyChecks =
-  FakeKeys.with_keys([("DATABASE_URL", "".bytes), ("ADMIN_TOKEN", admin_token.bytes)])
+pub fn with_server(scene: fn()) { with_stored_rows(:current, [], scene) }
 
-fn with_server(scene: fn()) { test_db.run(main, database.Migrations.steps, scene) }
+// The versions of the database that the server may find when it starts.
+pub type Version = before_reductions | before_tags | before_issuers | current
 
-fn with_token(name: Str, token: Str) -> TestClient {
+// How many of the migrations in src/database.stet that version has had.
+table migration_count(version: Version) -> Int {
+  :before_reductions => 6  // Its next is add_reductions.
+  :before_tags       => 7  // Its next is add_plan_edition.
+  :before_issuers    => 8  // Its next is add_token_issuer.
+  :current           => database.Migrations.steps.size
+}
+
+// The server starts on a database of that version, which has the rows that `inserts` add.
+pub fn with_stored_rows(version: Version, inserts: [Sql], scene: fn()) {
+  migrations = database.Migrations.steps[..migration_count(version)]
+
+  // The test database accepts any client, so its password is empty.
+  secrets = FakeKeys.with_keys([("DATABASE_URL", "".bytes), ("ADMIN_TOKEN", admin_token.bytes)])
+  with Keys, KeyChecks = take secrets { test_db.run(main, migrations, inserts: inserts, scene) }
+}
+
+// ## Accounts
+
+pub fn with_token(name: Str, token: Str) -> TestClient {
   as_user(name).with_header("authorization", "Bearer {token}")
 }
 
-fn admin() -> TestClient { with_token("admin", admin_token) }
-
-fn add_centers(codes: [Text]) {
-  for code in codes {
-    expect admin().put("/centers/{code}", json.object().put("name", code).finish()).status() == 204
-  }
-}
+pub fn admin() -> TestClient { with_token("admin", admin_token) }
 
 // Returns its id. It's a manager's if it has a center, and otherwise a planner's.
-fn add_account(planner: TestClient, name: Str, center: Text? = none) -> Int {
+pub fn new_account(planner: TestClient, name: Str, center: Text? = none) -> Int {
   role = if center is none { "planner" } else { "manager" }
   account = json.object().put("name", name).put("role", role)
   body = if center is some(code) { account.put("center", code) } else { account }
@@ -49,17 +63,25 @@ fn add_account(planner: TestClient, name: Str, center: Text? = none) -> Int {
 }
 
 // Returns a client that holds the new token.
-fn issue_token(issuer: TestClient, id: Int) -> TestClient {
+pub fn issue_token(issuer: TestClient, id: Int) -> TestClient {
   with_token("account {id}", issuer.post("/accounts/{id}/token", "").text_at("token"))
 }
 
-fn add_manager(center: Str) -> TestClient {
-  issue_token(admin(), add_account(admin(), center, center))
+pub fn add_manager(center: Str) -> TestClient {
+  issue_token(admin(), new_account(admin(), center, center))
 }
 
-fn add_planner(name: Str) -> TestClient { issue_token(admin(), add_account(admin(), name)) }
+pub fn add_planner(name: Str) -> TestClient { issue_token(admin(), new_account(admin(), name)) }
 
-fn submit(
+// ## Centers and plans
+
+pub fn add_centers(codes: [Text]) {
+  for code in codes {
+    expect admin().put("/centers/{code}", json.object().put("name", code).finish()).status() == 204
+  }
+}
+
+pub fn submit(
   client: TestClient,
   center: Str,
   capacity: Int,
@@ -76,7 +98,7 @@ fn submit(
 }
 
 // Adds the center if it's new, and has the admin submit its plan.
-fn set_plan(
+pub fn set_plan(
   center: Str,
   capacity: Int,
   backups: [Text] = [],
@@ -87,8 +109,10 @@ fn set_plan(
   expect submit(admin(), center, capacity, backups, dispatches_for, ring_seconds).status() == 204
 }
 
+// ## Storms
+
 // A storm as a planner poses it. Its figures are by center.
-data Posed {
+pub data Posed {
   name: Text = "Storm",
   calls: List<(Text, Int)> = [],
   closed: List<Text> = [],
@@ -97,7 +121,7 @@ data Posed {
 }
 
 // It has the fields that the server shows, in the same order.
-fn Posed.json(self) -> Text {
+pub fn Posed.json(self) -> Text {
   body = json.object()
     .put("name", @name)
     .put("calls", Map.of_pairs(@calls))
@@ -107,27 +131,59 @@ fn Posed.json(self) -> Text {
   body.put("max_ring_seconds", limit).finish()
 }
 
-fn pose(code: Str, storm: Posed) {
+pub fn pose(code: Str, storm: Posed) {
   expect admin().put("/storms/{code}", storm.json()).status() == 204
 }
 
-fn report_on(storm: Str) -> Reply { admin().get("/storms/{storm}/report") }
+// ## Reports and shortlists
 
-// The storm in README.md's example.
-const gale = Posed {
+pub fn get_report(storm: Str) -> Reply { admin().get("/storms/{storm}/report") }
+
+// How many calls go unanswered, and the advice.
+pub fn outline(reply: Reply) -> Text {
+  unanswered = "{reply.int_at("unanswered")} unanswered"
+  advice = json.decode<Report>(reply.body).best_agreement else return "{unanswered}, no advice"
+  agreement = "{advice.center} adds {advice.backup} {advice.place.name}"
+  "{unanswered}, {agreement} to save {advice.calls_saved}"
+}
+
+// Asks for a shortlist.
+pub fn ask(storms: [Text] = ["gale"], max_steps: Int = 5, ruled_out: [(Text, Text)] = []) -> Reply {
+  pairs =
+    ruled_out.map(((center, backup)) => Map.of_pairs([("center", center), ("backup", backup)]))
+  body = json.object().put("storms", storms).put("max_steps", max_steps).put("ruled_out", pairs)
+  admin().post("/shortlist", body.finish())
+}
+
+// A line for each step, and then how the list ends.
+pub fn outline_steps(reply: Reply) -> List<Text> {
+  found = json.decode<Shortlist>(reply.body)
+  lines = found.steps.map(step => {
+    change = (step.place?.name else "unmoved")
+      + if step.new_dispatch { " and dispatching" } else { "" }
+    "{step.center} to {step.backup}, {change}, saves {step.calls_saved}"
+  })
+
+  left = found.storms.sum(storm => storm.unanswered_after)
+  lines + ["{left} left, {found.stopped_because.name}"]
+}
+
+// ## README.md's example
+
+pub const gale = Posed {
   name: "Gale",
   calls: [("bay", 60), ("hill", 50), ("metro", 80), ("upland", 20)],
   closed: ["bay"],
 }
 
-fn gale_reducing(reduced_to: [(Text, Int)]) -> Posed { Posed { ..gale, reduced_to } }
+pub fn gale_reducing(reduced_to: [(Text, Int)]) -> Posed { Posed { ..gale, reduced_to } }
 
-fn gale_with_upland(calls: Int) -> Posed {
+pub fn gale_with_upland(calls: Int) -> Posed {
   Posed { ..gale, calls: gale.calls[..3] + [("upland", calls)] }
 }
 
-// README.md's example. Bay and Hill both lean on Metro, and nobody names Upland.
-fn set_up_example() {
+// Bay and Hill both lean on Metro, and nobody names Upland.
+pub fn set_up_example() {
   add_centers(["upland", "metro", "hill", "bay"])  // Answers mustn't come in this order.
   set_plan("bay", 40, ["metro"], ring_seconds: 15)
   set_plan("hill", 30, ["metro"], ring_seconds: 15)
@@ -136,7 +192,36 @@ fn set_up_example() {
   pose("gale", gale)
 }
 
-// ## Centers
+// ## Generated regions
+
+// In order of their bytes. A locale that skips hyphens, or reads numbers, would differ.
+pub const awkward_codes: List<Text> = ["-z", "10", "9", "a", "a-c", "a0", "ab", "b"]
+
+// Submits a generated center's plan, with its areas in any order.
+pub fn submit_generated(code: Str, center: Center, codes: [Text], edit rng: random.Rng) {
+  var areas = List<Text>()
+  for area, home in codes {
+    if center.dispatches_for[area] { areas.push(home) }
+  }
+
+  rng.shuffle(edit areas)
+  backups = center.backups.map(backup => codes[backup])
+  expect submit(admin(), code, center.capacity, backups, areas, center.ring_seconds).status() == 204
+}
+
+// It names the centers in the given order, and leaves out the areas that make no calls.
+pub fn storm_of(scenario: Scenario, codes: [Text], order: [Int]) -> Posed {
+  centers = scenario.centers
+  callers = order.filter(at => centers[at].offered > 0)
+  Posed {
+    calls: callers.map(at => (codes[at], Int(centers[at].offered))),
+    closed: order.filter(at => centers[at].is_closed).map(at => codes[at]),
+    reduced_to: order.filter_map(at => (codes[at], Int(try centers[at].reduced_to))),
+    max_ring_seconds: scenario.max_ring_seconds,
+  }
+}
+
+// ## Tests of centers
 
 test "a center needs a planner, a plain code and a name" {
   with_server(() => {
@@ -221,7 +306,7 @@ test "only planners hand out tokens, and one ends when it's replaced or its acco
 test "a token outlasts the planner who issued it, until it's replaced" {
   with_server(() => {
     pat = add_planner("pat")
-    id = add_account(pat, "Sam")
+    id = new_account(pat, "Sam")
     sam = issue_token(pat, id)
 
     expect admin().delete("/accounts/1").status() == 204
@@ -477,7 +562,7 @@ test "a report exposes a shared backup, and its advice works when it's taken" {
     add_centers(["lake"])
     set_plan("hill", 30, ["lake", "metro"], ring_seconds: 15)
 
-    before = report_on("gale")
+    before = get_report("gale")
     expect before.int_at("offered") == 210
     expect before.int_at("answered") == 150 and before.int_at("unanswered") == 60
     expect before.json_at("centers_without_plans") == `["lake"]`
@@ -492,7 +577,7 @@ test "a report exposes a shared backup, and its advice works when it's taken" {
     expect before.int_at("best_agreement.calls_saved") == 60
 
     expect submit(add_manager("metro"), "metro", 100, ["upland"], ["bay", "hill"]).status() == 204
-    after = report_on("gale")
+    after = get_report("gale")
     expect after.int_at("unanswered") == 0 and after.json_at("best_agreement") == "null"
   })
 }
@@ -508,7 +593,7 @@ test "a center whose list is full isn't advised to add to it" {
 
     // Bay can't name Upland, but one of its backups can.
     expect submit(admin(), "bay", 0, listed + ["upland"]).status() == 400
-    reply = report_on("gale")
+    reply = get_report("gale")
     expect reply.text_at("best_agreement.center") == "relay-00"
     expect reply.text_at("best_agreement.backup") == "upland"
     expect reply.int_at("best_agreement.calls_saved") == 50
@@ -519,7 +604,7 @@ test "each part of a report has its figures under the right names" {
   with_server(() => {
     set_up_example()
     add_centers(["lake"])
-    reply = report_on("gale")
+    reply = get_report("gale")
     expect reply.text_at("storm") == "gale"
     expect reply.json_at("best_agreement.areas.1")
       == `{"area":"hill","unanswered_before":15,"unanswered_after":0}`
@@ -539,7 +624,7 @@ test "a storm's ringing limit reaches its report" {
   with_server(() => {
     set_up_example()
     pose("squall", Posed { calls: [("bay", 45)], max_ring_seconds: 14 })
-    reply = report_on("squall")
+    reply = get_report("squall")
     expect reply.int_at("unanswered") == 5
     expect reply.text_at("areas.0.unanswered_because") == "rang_too_long"
   })
@@ -547,37 +632,10 @@ test "a storm's ringing limit reaches its report" {
 
 test "a report needs a storm, but no centers" {
   with_server(() => {
-    expect report_on("calm").status() == 404
+    expect get_report("calm").status() == 404
     expect admin().put("/storms/calm", `{"name":"Calm","calls":{}}`).status() == 204
-    expect report_on("calm").int_at("offered") == 0
+    expect get_report("calm").int_at("offered") == 0
   })
-}
-
-// In order of their bytes. A locale that skips hyphens, or reads numbers, would differ.
-const awkward_codes: List<Text> = ["-z", "10", "9", "a", "a-c", "a0", "ab", "b"]
-
-// Submits a generated center's plan, with its areas in any order.
-fn submit_generated(code: Str, center: Center, codes: [Text], edit rng: random.Rng) {
-  var areas = List<Text>()
-  for area, home in codes {
-    if center.dispatches_for[area] { areas.push(home) }
-  }
-
-  rng.shuffle(edit areas)
-  backups = center.backups.map(backup => codes[backup])
-  expect submit(admin(), code, center.capacity, backups, areas, center.ring_seconds).status() == 204
-}
-
-// It names the centers in the given order, and leaves out the areas that make no calls.
-fn storm_of(scenario: Scenario, codes: [Text], order: [Int]) -> Posed {
-  centers = scenario.centers
-  callers = order.filter(at => centers[at].offered > 0)
-  Posed {
-    calls: callers.map(at => (codes[at], Int(centers[at].offered))),
-    closed: order.filter(at => centers[at].is_closed).map(at => codes[at]),
-    reduced_to: order.filter_map(at => (codes[at], Int(try centers[at].reduced_to))),
-    max_ring_seconds: scenario.max_ring_seconds,
-  }
 }
 
 // What a center that hasn't submitted a plan counts as.
@@ -618,7 +676,7 @@ test "a region that's entered through the routes gets the report that it would i
       submit_generated(codes[at], scenario.centers[at], codes, edit rng)
     }
 
-    reply = report_on("gale")
+    reply = get_report("gale")
     expect json.decode<Report>(reply.body) == report.of(scenario, codes)
     expect reply.json_at("centers_without_plans") == json.encode(unplanned.sorted())
   })
@@ -638,14 +696,7 @@ const surge = Posed { calls: [("coast", 60), ("metro", 30)], max_ring_seconds: 3
 
 fn report_on_storm(storm: Posed = surge) -> Reply {
   pose("surge", storm)
-  report_on("surge")
-}
-
-fn outline(reply: Reply) -> Text {
-  unanswered = "{reply.int_at("unanswered")} unanswered"
-  advice = json.decode<Report>(reply.body).best_agreement else return "{unanswered}, no advice"
-  agreement = "{advice.center} adds {advice.backup} {advice.place.name}"
-  "{unanswered}, {agreement} to save {advice.calls_saved}"
+  get_report("surge")
 }
 
 test "a backup is advised first if callers would hang up, and that works when it's taken" {
@@ -745,7 +796,7 @@ test "advice that's taken is accepted, and saves exactly the calls that it says"
       for at, center in scenario.centers { submit_generated(codes[at], center, codes, edit rng) }
 
       pose("gale", storm_of(scenario, codes, List.filled_by(codes.size, at => at)))
-      before = json.decode<Report>(report_on("gale").body)
+      before = json.decode<Report>(get_report("gale").body)
       advice = before.best_agreement else continue
       places.push(advice.place.name)
 
@@ -754,7 +805,7 @@ test "advice that's taken is accepted, and saves exactly the calls that it says"
       var center = copy scenario.centers[at]
       center.backups.insert(if advice.place is :first { 0 } else { center.backups.size }, backup)
       submit_generated(advice.center, center, codes, edit rng)
-      expect report_on("gale").int_at("unanswered") == before.unanswered - advice.calls_saved
+      expect get_report("gale").int_at("unanswered") == before.unanswered - advice.calls_saved
     }
 
     expect places.has("first") and places.has("last")
@@ -774,13 +825,6 @@ fn set_up_season(max_ring_seconds: Int? = none) {
   pose("gale", Posed { calls: [("coast", 60), ("metro", 30), ("hill", 30)], max_ring_seconds })
 }
 
-fn ask(storms: [Text] = ["gale"], max_steps: Int = 5, ruled_out: [(Text, Text)] = []) -> Reply {
-  pairs =
-    ruled_out.map(((center, backup)) => Map.of_pairs([("center", center), ("backup", backup)]))
-  body = json.object().put("storms", storms).put("max_steps", max_steps).put("ruled_out", pairs)
-  admin().post("/shortlist", body.finish())
-}
-
 const two_steps: Text = `{"steps":[`
   + `{"center":"coast","backup":"upland","place":"last","new_dispatch":true,"calls_saved":50,`
   + `"backup_closed_in":[],`
@@ -795,21 +839,21 @@ const two_steps: Text = `{"steps":[`
 test "a shortlist helps where a report has no advice, changes nothing, and works when it's taken" {
   with_server(() => {
     set_up_season()
-    (report, plans) = (report_on("gale"), admin().get("/centers"))
+    (report, plans) = (get_report("gale"), admin().get("/centers"))
     expect outline(report) == "70 unanswered, no advice"
 
     reply = add_planner("pat").post("/shortlist", `{"storms": ["gale"], "max_steps": 5}`)
     expect reply.status() == 200 and reply.body == two_steps
-    expect report_on("gale").body == report.body
+    expect get_report("gale").body == report.body
     expect admin().get("/centers").body == plans.body
 
     expect submit(add_manager("coast"), "coast", 10, ["metro", "upland"]).status() == 204
     expect submit(add_manager("upland"), "upland", 50, [], ["coast"]).status() == 204
-    expect report_on("gale").int_at("unanswered") == 20
+    expect get_report("gale").int_at("unanswered") == 20
 
     set_plan("hill", 10, ["west"])
     set_plan("west", 25, [], ["hill"])
-    expect report_on("gale").int_at("unanswered") == 0
+    expect get_report("gale").int_at("unanswered") == 0
     expect ask().body
       == `{"steps":[],"storms":[{"storm":"gale","unanswered_before":0,"unanswered_after":0,`
         + `"centers_left_out":["upland","west"]}],`
@@ -859,19 +903,6 @@ test "a shortlist needs a planner, and a bad request is told which field is wron
 
     expect ask(max_steps: 10, ruled_out: List.filled(200, ("coast", "hill"))).body == two_steps
   })
-}
-
-// A line for each step, and then how the list ends.
-fn outline_steps(reply: Reply) -> List<Text> {
-  found = json.decode<Shortlist>(reply.body)
-  lines = found.steps.map(step => {
-    change = (step.place?.name else "unmoved")
-      + if step.new_dispatch { " and dispatching" } else { "" }
-    "{step.center} to {step.backup}, {change}, saves {step.calls_saved}"
-  })
-
-  left = found.storms.sum(storm => storm.unanswered_after)
-  lines + ["{left} left, {found.stopped_because.name}"]
 }
 
 test "a shortlist stops at max_steps, unless those steps answer every call" {
@@ -1008,7 +1039,7 @@ fn take_step(step: shortlist.Advice) {
 // By storm and area.
 fn reported_unanswered(storms: [Text]) -> Map<(Text, Text), Int> {
   Map.of_pairs(storms.flat_map(storm => {
-    areas = json.decode<Report>(report_on(storm).body).areas
+    areas = json.decode<Report>(get_report(storm).body).areas
     areas.map(area => ((storm, area.area), area.unanswered))
   }))
 }
@@ -1099,7 +1130,7 @@ test "a storm shows its own reductions, until it's put again without them" {
     expect not without.contains("reduced_to")
     expect admin().put("/storms/ice", without).status() == 204
     expect admin().get("/storms/ice").body == gale.json()
-    expect report_on("ice").int_at("unanswered") == 60
+    expect get_report("ice").int_at("unanswered") == 60
   })
 }
 
@@ -1120,7 +1151,7 @@ test "a bad reduction is refused, and changes nothing" {
     }
 
     expect admin().get("/storms/ice").body == gale_reducing([("metro", 90)]).json()
-    expect report_on("ice").int_at("unanswered") == 70
+    expect get_report("ice").int_at("unanswered") == 70
   })
 }
 
@@ -1166,10 +1197,10 @@ test "a storm that was stored before there were reductions has none" {
     "insert into storm (code, name) values ('gale', 'Gale')",
     "insert into impact values ('gale', 'bay', 60, false), ('gale', 'hill', 0, true)",
   ]
-  test_db.run(main, database.Migrations.steps[..6], inserts: inserts, () => {
+  with_stored_rows(:before_reductions, inserts, () => {
     expect admin().get("/storms/gale").body
       == `{"name":"Gale","calls":{"bay":60,"hill":0},"closed":["hill"],"reduced_to":{}}`
-    reply = report_on("gale")
+    reply = get_report("gale")
     expect reply.int_at("unanswered") == 20
 
     // The 0 that it was given for its closed center stays, so that one isn't left out.
@@ -1185,10 +1216,10 @@ fn unanswered_by_area(reply: Reply) -> List<Int> {
 test "a reduced center has less room for overflow, and no plan or other storm changes" {
   with_server(() => {
     set_up_example()
-    (gale_before, plans) = (report_on("gale"), admin().get("/centers"))
+    (gale_before, plans) = (get_report("gale"), admin().get("/centers"))
     pose("ice", gale_reducing([("metro", 90)]))
 
-    reply = report_on("ice")
+    reply = get_report("ice")
     expect reply.int_at("unanswered") == 70 and unanswered_by_area(reply) == [53, 17, 0, 0]
     expect reply.json_at("centers.2")
       == `{"center":"metro","is_closed":false,"capacity":100,"reduced_to":90,"own_calls":80,`
@@ -1199,7 +1230,7 @@ test "a reduced center has less room for overflow, and no plan or other storm ch
         + `"arrived":80,"turned_away":70}]`
 
     expect gale_before.int_at("unanswered") == 60
-    expect report_on("gale").body == gale_before.body
+    expect get_report("gale").body == gale_before.body
     expect admin().get("/centers").body == plans.body
   })
 }
@@ -1208,7 +1239,7 @@ test "a center that's reduced below its own calls answers no overflow" {
   with_server(() => {
     set_up_example()
     pose("ice", gale_reducing([("metro", 50)]))
-    reply = report_on("ice")
+    reply = get_report("ice")
     expect reply.int_at("unanswered") == 110 and unanswered_by_area(reply) == [60, 20, 30, 0]
     expect reply.int_at("centers.2.own_calls") == 50
     expect reply.int_at("centers.2.overflow_calls") == 0
@@ -1219,12 +1250,12 @@ test "the advice only counts on the desks that a reduced backup has left" {
   with_server(() => {
     set_up_example()
     pose("ice", gale_reducing([("upland", 45)]))
-    reply = report_on("ice")
+    reply = get_report("ice")
     expect outline(reply) == "60 unanswered, bay adds upland last to save 25"
     expect reply.int_at("centers.3.spare") == 25
 
     pose("ice", gale_reducing([("upland", 0)]))
-    emptied = report_on("ice")
+    emptied = get_report("ice")
     expect outline(emptied) == "80 unanswered, no advice"
     expect unanswered_by_area(emptied) == [45, 15, 0, 20]
     expect emptied.json_at("centers.3")
@@ -1237,7 +1268,7 @@ test "a reduction doesn't open a closed center, or add desks to a plan" {
   with_server(() => {
     set_up_example()
     pose("ice", gale_reducing([("bay", 30), ("metro", 150)]))
-    reply = report_on("ice")
+    reply = get_report("ice")
     expect outline(reply) == "60 unanswered, metro adds upland last to save 60"
     expect reply.json_at("centers.0")
       == `{"center":"bay","is_closed":true,"capacity":40,"reduced_to":30,"own_calls":0,`
@@ -1248,7 +1279,7 @@ test "a reduction doesn't open a closed center, or add desks to a plan" {
 
     // The figure begins to count once the plan has more.
     set_plan("metro", 200, [], ["bay", "hill"])
-    expect report_on("ice").int_at("unanswered") == 10
+    expect get_report("ice").int_at("unanswered") == 10
   })
 }
 
@@ -1280,7 +1311,7 @@ test "a backup that's reduced to 0 isn't called closed, in a report or a shortli
     set_plan("hub", 99, ["east", "west"], ["coast"])
     pose("ice", Posed { calls: [("coast", 60)], reduced_to: [("hub", 0)] })
 
-    reply = report_on("ice")
+    reply = get_report("ice")
     expect outline(reply) == "50 unanswered, coast adds hub last to save 50"
     expect reply.json_at("best_agreement.backup_is_closed") == "false"
 
@@ -1297,12 +1328,12 @@ test "a report and a shortlist name a center that was added after the storm was 
     set_up_example()
     busy = gale_with_upland(calls: 80)
     pose("busy", busy)
-    before = report_on("busy")
+    before = get_report("busy")
     expect outline(before) == "60 unanswered, no advice"
     expect before.json_at("centers_left_out") == "[]"
 
     set_plan("west", 100, [], ["bay", "hill"])
-    after = report_on("busy")
+    after = get_report("busy")
     expect outline(after) == "60 unanswered, metro adds west last to save 60"
     expect after.json_at("centers_left_out") == `["west"]`
 
@@ -1315,7 +1346,7 @@ test "a report and a shortlist name a center that was added after the storm was 
         + `{"storm":"full","unanswered_before":60,"unanswered_after":60,"centers_left_out":[]}]`
 
     pose("busy", Posed { ..busy, calls: busy.calls + [("west", 0)] })
-    idle = report_on("busy")
+    idle = get_report("busy")
     expect outline(idle) == outline(after) and idle.json_at("centers_left_out") == "[]"
   })
 }
@@ -1332,7 +1363,7 @@ test "a center that's only closed or reduced is left out, but the storm still na
     pose("ice", ice)
     expect admin().get("/storms/ice").body == ice.json()
 
-    reply = report_on("ice")
+    reply = get_report("ice")
     expect reply.int_at("offered") == 130 and reply.int_at("unanswered") == 0
     expect reply.json_at("centers_left_out") == `["bay","upland"]`
 
@@ -1374,7 +1405,7 @@ test "a center's calls are either the planner's figure, or it's named as left ou
 
       listed = ask(storms, 1)
       for which, storm in storms {
-        reply = report_on(storm)
+        reply = get_report(storm)
         var left_out = List<Text>()
         for area, code in centers {
           given = Map.of_pairs(said[which].calls).get(code)
@@ -1409,10 +1440,10 @@ test "taking the advice doesn't undo a change that a manager made after the plan
     expect submit_metro(with_tag(admin(), kept), 100, ["upland"]) == 412
     plan = admin().get("/centers/metro")
     expect plan.int_at("capacity") == 50 and plan.json_at("backups") == "[]"
-    expect report_on("gale").int_at("unanswered") == 110
+    expect get_report("gale").int_at("unanswered") == 110
 
     expect submit_metro(with_tag(admin(), plan.header("etag")), 50, ["upland"]) == 204
-    expect report_on("gale").int_at("unanswered") == 50
+    expect get_report("gale").int_at("unanswered") == 50
   })
 }
 
@@ -1479,7 +1510,7 @@ test "If-Match may list several tags, or be a star that matches any plan" {
 
 test "each center from before there were tags has its own" {
   inserts: List<Sql> = ["insert into center (code, name) values ('bay', 'Bay'), ('hill', 'Hill')"]
-  test_db.run(main, database.Migrations.steps[..7], inserts: inserts, () => {
+  with_stored_rows(:before_tags, inserts, () => {
     expect admin().get("/centers/bay").body
       == `{"code":"bay","name":"Bay","submitted_at":null,"capacity":0,"ring_seconds":15,`
         + `"backups":[],"dispatches_for":[],"backup_for":[]}`
@@ -1554,7 +1585,7 @@ test "an account shows who issued its token, even after they're deleted" {
   with_server(() => {
     set_up_example()
     pat = add_planner("Pat")
-    for center in ["bay", "hill"] { _ = add_account(pat, center, center) }
+    for center in ["bay", "hill"] { _ = new_account(pat, center, center) }
 
     seen = issue_token(pat, 2)
     expect admin().get("/accounts").json_at("items")
@@ -1577,7 +1608,7 @@ test "a token from before issuers were recorded has an unknown one, until it's r
     "insert into account (name, role, token_hash) values ('Pat', 'planner', sha256('old'))",
     "insert into account (name, role) values ('Sam', 'planner')",
   ]
-  test_db.run(main, database.Migrations.steps[..8], inserts: inserts, () => {
+  with_stored_rows(:before_issuers, inserts, () => {
     expect admin().get("/accounts").json_at("items")
       == `[{"id":1,"name":"Pat","role":"planner","token_issued_by":"unknown"},`
         + `{"id":2,"name":"Sam","role":"planner"}]`
@@ -1594,7 +1625,7 @@ test "a token that an older copy of the server has replaced isn't put down to th
       values ('Pat', 'planner', 'admin', sha256('first'), sha256('second'))
       """,
   ]
-  test_db.run(main, database.Migrations.steps, inserts: inserts, () => {
+  with_stored_rows(:current, inserts, () => {
     expect admin().get("/accounts").text_at("items.0.token_issued_by") == "unknown"
   })
 }
@@ -1613,7 +1644,7 @@ test "each token that works is listed under the planner who was shown it" (seed:
       issuers = [callers[rng.below(callers.size)], callers[rng.below(callers.size)]]
       caller = issuers[0].1
       if ids.is_empty() or rng.below(4) == 0 {
-        ids.push(add_account(caller, "Pat"))
+        ids.push(new_account(caller, "Pat"))
       } else if rng.below(5) == 0 {
         expect caller.delete("/accounts/{ids.remove(rng.below(ids.size))}").status() == 204
       } else {
@@ -1666,7 +1697,7 @@ test "the health check fails while the database is unreachable or silent, and th
     set_peer("sql", :ok)
     wait(1s)
     expect health() == 200
-    expect report_on("gale").int_at("unanswered") == 60
+    expect get_report("gale").int_at("unanswered") == 60
   })
 }
 
