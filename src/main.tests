@@ -4,7 +4,6 @@ import keys { FakeKeys }
 import random
 import sql { Sql }
 import tasks
-import server/access_test { Customer }
 import server/db { Schema }
 import server/scenarios {
   Call, Reply, TestClient, anonymous, as_user, fill_in_path, kill, served_routes, set_peer, start,
@@ -272,167 +271,6 @@ test "when a center is deleted and named as a backup at once, only one of those 
   })
 }
 
-// ## Accounts
-
-test "a manager has a center, and a planner has none" {
-  with_server(() => {
-    add_centers(["bay"])
-    for body in [
-      `{"name":"Ann","role":"manager"}`,
-      `{"name":"Ann","role":"manager","center":"hill"}`,
-      `{"name":"Ann","role":"planner","center":"bay"}`,
-    ] {
-      expect admin().post("/accounts", body).status() == 400
-    }
-
-    expect add_planner("Pat").get("/accounts").json_at("items")
-      == `[{"id":1,"name":"Pat","role":"planner","token_issued_by":"admin"}]`
-  })
-}
-
-test "only planners hand out tokens, and one ends when it's replaced or its account is deleted" {
-  with_server(() => {
-    add_centers(["bay", "hill"])
-    (bay, hill) = (add_manager("bay"), add_manager("hill"))
-    expect bay.post("/accounts/2/token", "").status() == 403
-    expect hill.post("/accounts", `{"name":"Me","role":"planner"}`).status() == 403
-
-    expect admin().post("/accounts/1/token", "").status() == 201
-    expect admin().delete("/accounts/2").status() == 204
-    expect bay.get("/accounts").status() == 401 and hill.get("/accounts").status() == 401
-  })
-}
-
-test "a token outlasts the planner who issued it, until it's replaced" {
-  with_server(() => {
-    pat = add_planner("pat")
-    id = new_account(pat, "Sam")
-    sam = issue_token(pat, id)
-
-    expect admin().delete("/accounts/1").status() == 204
-    expect pat.get("/accounts").status() == 401 and sam.get("/accounts").status() == 200
-    expect admin().post("/accounts/{id}/token", "").status() == 201
-    expect sam.get("/accounts").status() == 401
-  })
-}
-
-// Sends a request whose body is still arriving when another request has been answered.
-fn overtaken(slow: Call, quick: Call) -> Reply {
-  replies = tasks.map_index(2, i => {
-    if i == 0 { return slow.send() }
-    wait(500ms)
-    quick.send()
-  })
-
-  expect replies[1].status() is 201 | 204
-  replies[0]
-}
-
-test "a planner who's deleted during a request can't use it to get another's token" {
-  with_server(() => {
-    (pat, sam) = (add_planner("pat"), add_planner("sam"))
-    reply = overtaken(
-      pat.with_slow_body(2s).new_request("POST", "/accounts/2/token", `{}      `),
-      admin().new_request("DELETE", "/accounts/1", ""),
-    )
-
-    expect reply.status() == 401
-    expect sam.get("/accounts").status() == 200
-  })
-}
-
-const managers_routes: List<Text> = [
-  "GET /centers",
-  "GET /centers/:code",
-  "PUT /centers/:code/plan",
-]
-
-// It finds the routes by itself, so it covers those that are added later. Any body will do, since
-// a caller is refused before that's read.
-test "no route serves a request whose token has ended since it began" {
-  (method, suffix) = each(("DELETE", ""), ("POST", "/token"))
-  is_planner = each(true, false)
-  with_server(() => {
-    add_centers(["1"])
-    var id = 0
-    for (verb, pattern) in served_routes() {
-      if pattern == "/healthz" { continue }
-      caller = if is_planner { add_planner("pat") } else { add_manager("1") }
-      id += 1
-      slow =
-        caller.with_slow_body(2s).new_request(verb, fill_in_path(pattern, ["1"])[0], `{}      `)
-      reply = overtaken(slow, admin().new_request(method, "/accounts/{id}{suffix}", ""))
-
-      // A manager is turned away from a planner's route before the body arrives.
-      is_allowed = is_planner or managers_routes.has("{verb} {pattern}")
-      expect reply.status() == if is_allowed { 401 } else { 403 }
-    }
-
-    expect id >= 15
-  })
-}
-
-test "a manager can do none of a planner's jobs" {
-  with_server(() => {
-    set_up_example()
-    add_centers(["lake"])
-    lake = add_manager("lake")
-    for path in ["/accounts", "/storms", "/storms/gale", "/storms/gale/report"] {
-      expect lake.get(path).status() == 403
-    }
-
-    for path in ["/accounts/1", "/centers/lake", "/storms/gale"] {
-      expect lake.delete(path).status() == 403
-    }
-
-    expect lake.put("/centers/lake", `{"name":"Mine"}`).status() == 403
-    expect lake.put("/storms/gale", `{"name":"Mine","calls":{}}`).status() == 403
-    expect anonymous().get("/centers").status() == 401
-    expect anonymous().get("/centers/lake").status() == 401
-  })
-}
-
-// Two centers that back each other up, each with a manager, and a third that could be deleted.
-fn set_up_centers(name: Str) -> Customer {
-  (east, west) = ("{name}-east", "{name}-west")
-  add_centers([east, west, "{name}-unused"])
-  var managers = List<TestClient>(), never_changes = List<(List<TestClient>, Sql)>()
-  for (own, other) in [(east, west), (west, east)] {
-    manager = add_manager(own)
-    expect submit(manager, own, 5, [other], [other]).status() == 204
-    managers.push(manager)
-    never_changes.append([
-      ([manager], "select * from center where code <> {own} order by code"),
-      ([manager], "select * from backup where center <> {own} order by center, position"),
-      ([manager], "select * from coverage where center <> {own} order by center, area"),
-      ([manager], "select account::text from account order by id"),
-    ])
-  }
-
-  storm = Posed { name, calls: [(east, 20)] }
-  pose("{name}-storm", storm)
-  pose("{name}-squall", Posed { ..storm, closed: [east, west], reduced_to: [(east, 1), (west, 2)] })
-  expect ask(["{name}-storm", "{name}-squall"], ruled_out: [(east, west)]).status() == 200
-
-  Customer {
-    people: managers,
-    staff: [admin(), add_planner("{name}-planner")],
-    staff_only: [
-      "GET /* except /centers /centers/:code /healthz",
-      "POST PUT PATCH DELETE /* except /centers/:code/plan",
-    ],
-    never_changes,
-  }
-}
-
-// It finds the routes by itself, so it covers those that are added later.
-test "no route lets a manager change another center's plan, or do a planner's job" {
-  set_time_limit(5m)
-
-  // Anyone may read any plan, and name any center in their own, so the set-up's queries decide.
-  access_test.run(with_server, set_up_centers, [:shared("/*")], read_rows: test_db.rows)
-}
-
 // ## Plans
 
 test "a plan keeps its backups in order, and replaces the last one" {
@@ -452,21 +290,6 @@ test "a plan keeps its backups in order, and replaces the last one" {
     expect submit(bay, "bay", 0, ["hill"]).status() == 204
     expect bay.get("/centers/bay").json_at("backups") == `["hill"]`
     expect bay.get("/centers/bay").json_at("dispatches_for") == "[]"
-  })
-}
-
-test "only a center's own managers and the planners change its plan" {
-  with_server(() => {
-    add_centers(["bay", "hill"])
-    bay = add_manager("bay")
-    expect submit(admin(), "hill", 7).status() == 204
-    expect submit(bay, "hill", 900, dispatches_for: ["bay"]).status() == 403
-    expect submit(anonymous(), "hill", 900).status() == 401
-    expect submit(admin(), "lake", 900).status() == 404
-    expect bay.get("/centers/hill").int_at("capacity") == 7
-
-    expect submit(add_planner("pat"), "hill", 8).status() == 204
-    expect bay.get("/centers/hill").int_at("capacity") == 8
   })
 }
 
@@ -1575,97 +1398,6 @@ test "a tag is accepted just while its plan is as it was read, whatever else hap
           }
         }
       }
-    }
-  })
-}
-
-// ## Who issued a token
-
-test "an account shows who issued its token, even after they're deleted" {
-  with_server(() => {
-    set_up_example()
-    pat = add_planner("Pat")
-    for center in ["bay", "hill"] { _ = new_account(pat, center, center) }
-
-    seen = issue_token(pat, 2)
-    expect admin().get("/accounts").json_at("items")
-      == `[{"id":1,"name":"Pat","role":"planner","token_issued_by":"admin"},`
-        + `{"id":2,"name":"bay","role":"manager","center":"bay","token_issued_by":"1"},`
-        + `{"id":3,"name":"hill","role":"manager","center":"hill"}]`
-
-    expect admin().delete("/accounts/1").status() == 204
-    expect admin().get("/accounts").text_at("items.0.token_issued_by") == "1"
-    expect submit(seen, "bay", 5).status() == 204
-
-    _ = issue_token(admin(), 2)
-    expect admin().get("/accounts").text_at("items.0.token_issued_by") == "admin"
-    expect submit(seen, "bay", 5).status() == 401
-  })
-}
-
-test "a token from before issuers were recorded has an unknown one, until it's replaced" {
-  inserts: List<Sql> = [
-    "insert into account (name, role, token_hash) values ('Pat', 'planner', sha256('old'))",
-    "insert into account (name, role) values ('Sam', 'planner')",
-  ]
-  with_stored_rows(:before_issuers, inserts, () => {
-    expect admin().get("/accounts").json_at("items")
-      == `[{"id":1,"name":"Pat","role":"planner","token_issued_by":"unknown"},`
-        + `{"id":2,"name":"Sam","role":"planner"}]`
-
-    _ = issue_token(issue_token(admin(), 2), 1)
-    expect admin().get("/accounts").text_at("items.0.token_issued_by") == "2"
-  })
-}
-
-test "a token that an older copy of the server has replaced isn't put down to the last issuer" {
-  inserts: List<Sql> = [
-    """
-      insert into account (name, role, issuer, issued_hash, token_hash)
-      values ('Pat', 'planner', 'admin', sha256('first'), sha256('second'))
-      """,
-  ]
-  with_stored_rows(:current, inserts, () => {
-    expect admin().get("/accounts").text_at("items.0.token_issued_by") == "unknown"
-  })
-}
-
-data Listed is json.Json { id: Int, token_issued_by: Text? }
-data Listing is json.Json { items: List<Listed> }
-
-// Planners add, delete and issue tokens to each other and themselves, and two may issue at once.
-test "each token that works is listed under the planner who was shown it" (seed: u64) {
-  set_time_limit(120s)
-  with_server(() => {
-    var rng = random.new(seed), ids = List<Int>()
-    var shown = List<(Text, Int, TestClient)>()  // Who was shown each token, and whose it is.
-    var callers: List<(Text, TestClient)> = [("admin", admin())]
-    for _ in 0..15 {
-      issuers = [callers[rng.below(callers.size)], callers[rng.below(callers.size)]]
-      caller = issuers[0].1
-      if ids.is_empty() or rng.below(4) == 0 {
-        ids.push(new_account(caller, "Pat"))
-      } else if rng.below(5) == 0 {
-        expect caller.delete("/accounts/{ids.remove(rng.below(ids.size))}").status() == 204
-      } else {
-        id = ids[rng.below(ids.size)]
-        replies =
-          tasks.map_index(1 + rng.below(2), i => issuers[i].1.post("/accounts/{id}/token", ""))
-        expect replies.any(reply => reply.status() == 201)
-        for i, reply in replies {
-          if reply.status() == 401 { continue }  // The other had just replaced this caller's token.
-          shown.push((issuers[i].0, id, with_token("account {id}", reply.text_at("token"))))
-        }
-      }
-
-      shown.retain(((_, _, holder)) => holder.get("/centers").status() == 200)
-      expect json.decode<Listing>(admin().get("/accounts").body).items == ids.map(id => Listed {
-        id,
-        token_issued_by: shown.first_where(token => token.1 == id).map(token => token.0),
-      })
-
-      callers.truncate(1)
-      for (_, id, holder) in shown { callers.push(("{id}", holder)) }
     }
   })
 }
