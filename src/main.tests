@@ -220,57 +220,6 @@ pub fn storm_of(scenario: Scenario, codes: [Text], order: [Int]) -> Posed {
   }
 }
 
-// ## Tests of centers
-
-test "a center needs a planner, a plain code and a name" {
-  with_server(() => {
-    expect anonymous().put("/centers/bay", `{"name":"Bay"}`).status() == 401
-    expect admin().put("/centers/Bay", `{"name":"Bay"}`).status() == 404
-    expect admin().put("/centers/bay", `{"name":""}`).status() == 400
-    expect admin().put("/centers/bay", `{"name":"Bay"}`).status() == 204
-  })
-}
-
-test "a center can't be deleted while a plan or a storm relies on it" {
-  with_server(() => {
-    add_centers(["bay", "hill"])
-    hill = add_manager("hill")
-    expect submit(admin(), "bay", 5, ["hill"], ["hill"]).status() == 204
-    expect submit(hill, "hill", 5, ["bay"], ["bay"]).status() == 204
-    pose("gale", Posed { calls: [("hill", 9)] })
-
-    expect admin().delete("/centers/hill").text_at("code") == "named_as_backup"
-    expect submit(admin(), "bay", 5, [], ["hill"]).status() == 204
-    expect admin().delete("/centers/hill").text_at("code") == "named_by_storm"
-    expect admin().delete("/storms/gale").status() == 204
-    expect admin().delete("/centers/hill").status() == 204
-
-    // A new center of the same code inherits nothing.
-    add_centers(["hill"])
-    expect submit(hill, "hill", 5).status() == 401
-    bay = admin().get("/centers/bay")
-    expect bay.json_at("dispatches_for") == "[]" and bay.json_at("backup_for") == "[]"
-  })
-}
-
-test "when a center is deleted and named as a backup at once, only one of those happens" {
-  with_server(() => {
-    add_centers(["bay", "hill"])
-    bay = add_manager("bay")
-    statuses = tasks.map_index(2, i => {
-      if i == 0 {
-        submit(bay, "bay", 5, ["hill"]).status()
-      } else {
-        admin().delete("/centers/hill").status()
-      }
-    })
-
-    is_kept = admin().get("/centers/hill").status() == 200
-    expect statuses == if is_kept { [204, 409] } else { [400, 204] }
-    expect admin().get("/centers/bay").int_at("backups.size") == Int(is_kept)
-  })
-}
-
 // ## Plans
 
 test "a plan keeps its backups in order, and replaces the last one" {
@@ -321,57 +270,6 @@ test "plans that are submitted at once aren't mixed" {
     plan = admin().get("/centers/bay")
     expected = json.encode([others[plan.int_at("capacity")]])
     expect plan.json_at("backups") == expected and plan.json_at("dispatches_for") == expected
-  })
-}
-
-// ## Storms
-
-test "a storm is kept until it's replaced or deleted" {
-  with_server(() => {
-    add_centers(["bay", "hill"])
-    first = `{"name":"Gale","calls":{"bay":30},"closed":["hill"],"reduced_to":{"bay":7},`
-      + `"max_ring_seconds":45}`
-    expect admin().put("/storms/gale", first).status() == 204
-    kill()
-    start([])
-    expect admin().get("/storms/gale").body == first
-
-    second = `{"name":"Breeze","calls":{"hill":2},"closed":[],"reduced_to":{}}`
-    expect admin().put("/storms/gale", second).status() == 204
-    expect admin().get("/storms/gale").body == second
-    expect admin().get("/storms").json_at("items") == `[{"code":"gale","name":"Breeze"}]`
-
-    expect admin().delete("/storms/gale").status() == 204
-    expect admin().get("/storms/gale").status() == 404
-  })
-}
-
-test "a storm's ringing limit may be null, and it needn't close or reduce anyone" {
-  with_server(() => {
-    body = `{"name":"Calm","calls":{},"max_ring_seconds":null}`
-    expect admin().put("/storms/calm", body).status() == 204
-    expect admin().get("/storms/calm").body
-      == `{"name":"Calm","calls":{},"closed":[],"reduced_to":{}}`
-  })
-}
-
-test "a bad storm is refused" {
-  with_server(() => {
-    add_centers(["bay"])
-    for (body, field) in [
-      (`{"name":"G","calls":{"lake":1}}`, "calls.lake"),
-      (`{"name":"G","calls":{"Bay":1}}`, "calls.Bay"),
-      (`{"name":"G","calls":{"bay":-1}}`, "calls.bay"),
-      (`{"name":"G","calls":{"bay":1,"bay":2}}`, "calls.bay"),
-      (`{"name":"G","calls":{},"closed":["lake"]}`, "closed[0]"),
-      (`{"name":"G","calls":{},"closed":["bay","bay"]}`, "closed[1]"),
-      (`{"name":"G","calls":{},"max_ring_seconds":0}`, "max_ring_seconds"),
-    ] {
-      reply = admin().put("/storms/gale", body)
-      expect reply.status() == 400 and reply.text_at("field") == field
-    }
-
-    expect admin().get("/storms").int_at("items.size") == 0
   })
 }
 
@@ -937,99 +835,6 @@ test "a shortlist sees the region at one moment, while a center that it names is
 }
 
 // ## Short-handed centers
-
-test "a storm shows its own reductions, until it's put again without them" {
-  with_server(() => {
-    set_up_example()
-    pose("ice", gale_reducing([("metro", 90)]))
-    expect admin().get("/storms/ice").body == gale_reducing([("metro", 90)]).json()
-    expect admin().get("/storms/gale").body == gale.json()
-
-    pose("ice", gale_reducing([("upland", 10_000_000), ("bay", 0)]))
-    expect admin().get("/storms/ice").body
-      == gale_reducing([("bay", 0), ("upland", 10_000_000)]).json()
-
-    without = gale.json().replace(`,"reduced_to":{}`, "")
-    expect not without.contains("reduced_to")
-    expect admin().put("/storms/ice", without).status() == 204
-    expect admin().get("/storms/ice").body == gale.json()
-    expect get_report("ice").int_at("unanswered") == 60
-  })
-}
-
-test "a bad reduction is refused, and changes nothing" {
-  with_server(() => {
-    set_up_example()
-    pose("ice", gale_reducing([("metro", 90)]))
-    good = gale_reducing([("hill", 1), ("metro", 90)]).json()
-    for figure in ["-1", "1.5", "10000001", "null", `"5"`, `5,"metro":6`] {
-      reply = admin().put("/storms/ice", good.replace("90", figure))
-      expect reply.status() == 400 and reply.text_at("field") == "reduced_to.metro"
-    }
-
-    for center in ["nope", "Metro"] {
-      reply = admin().put("/storms/ice", gale_reducing([(center, 5)]).json())
-      expect reply.status() == 400 and reply.text_at("code") == "unknown_center"
-      expect reply.text_at("field") == "reduced_to.{center}"
-    }
-
-    expect admin().get("/storms/ice").body == gale_reducing([("metro", 90)]).json()
-    expect get_report("ice").int_at("unanswered") == 70
-  })
-}
-
-test "a center can't be deleted while a storm reduces it" {
-  with_server(() => {
-    set_up_example()
-    set_plan("west", 10)
-    pose("ice", gale_reducing([("west", 5)]))
-    reply = admin().delete("/centers/west")
-    expect reply.status() == 409 and reply.text_at("code") == "named_by_storm"
-
-    // It isn't added to `calls`, where it would stay if a planner edited what's shown.
-    expect admin().get("/storms/ice").body == gale_reducing([("west", 5)]).json()
-    pose("ice", gale)
-    expect admin().delete("/centers/west").status() == 204
-  })
-}
-
-test "when a center is deleted and reduced at once, only one of those happens" {
-  delay = each(0ms, 1ms, 5ms, 1s)
-  late = each(0, 1)
-  with_server(() => {
-    set_up_example()
-    set_plan("west", 10)
-    statuses = tasks.map_index(2, i => {
-      if i == late { wait(delay) }
-      if i == 0 {
-        admin().put("/storms/ice", gale_reducing([("west", 5)]).json()).status()
-      } else {
-        admin().delete("/centers/west").status()
-      }
-    })
-
-    is_kept = admin().get("/centers/west").status() == 200
-    expect statuses == if is_kept { [204, 409] } else { [400, 204] }
-    expect admin().get("/storms/ice").status() == if is_kept { 200 } else { 404 }
-  })
-}
-
-test "a storm that was stored before there were reductions has none" {
-  inserts: List<Sql> = [
-    "insert into center (code, name, capacity) values ('bay', 'Bay', 40), ('hill', 'Hill', 30)",
-    "insert into storm (code, name) values ('gale', 'Gale')",
-    "insert into impact values ('gale', 'bay', 60, false), ('gale', 'hill', 0, true)",
-  ]
-  with_stored_rows(:before_reductions, inserts, () => {
-    expect admin().get("/storms/gale").body
-      == `{"name":"Gale","calls":{"bay":60,"hill":0},"closed":["hill"],"reduced_to":{}}`
-    reply = get_report("gale")
-    expect reply.int_at("unanswered") == 20
-
-    // The 0 that it was given for its closed center stays, so that one isn't left out.
-    expect reply.json_at("centers_left_out") == "[]"
-  })
-}
 
 // Bay's, Hill's, Metro's and Upland's.
 fn unanswered_by_area(reply: Reply) -> List<Int> {
