@@ -37,6 +37,11 @@ pub fn with_stored_rows(version: Version, inserts: [Sql], scene: fn()) {
   with Keys, KeyChecks = take secrets { test_db.run(main, migrations, inserts: inserts, scene) }
 }
 
+// The status, the code and the field of a reply that names one.
+pub fn refusal(reply: Reply) -> Text {
+  "{reply.status()} {reply.text_at("code")} {reply.text_at("field")}"
+}
+
 // ## Accounts
 
 pub fn with_token(name: Str, token: Str) -> TestClient {

@@ -3,8 +3,8 @@ import random
 import tasks
 import server/scenarios { TestClient }
 import ./main {
-  add_centers, add_manager, admin, get_report, set_plan, set_up_example, submit, with_server,
-  with_stored_rows,
+  add_centers, add_manager, admin, get_report, refusal, set_plan, set_up_example, submit,
+  with_server, with_stored_rows,
 }
 
 with scenarios
@@ -42,6 +42,19 @@ test "a bad plan is refused, and changes nothing" {
     expect submit(admin(), "bay", 9, ["bay"]).text_at("code") == "own_backup"
     expect submit(admin(), "bay", 9, [], ["lake"]).text_at("code") == "unknown_center"
     expect admin().get("/centers").body == before
+  })
+}
+
+test "a plan's lists are checked item by item, before it's told that it's its own backup" {
+  with_server(() => {
+    set_up_example()
+    own = submit(admin(), "bay", 40, ["bay"])
+    expect own.status() == 400 and own.text_at("code") == "own_backup"
+    expect not own.body.contains(`"field"`)
+
+    expect refusal(submit(admin(), "bay", 40, ["bay", "nope"])) == "400 unknown_center backups[1]"
+    expect refusal(submit(admin(), "bay", 40, [], ["hill", "hill"]))
+      == "400 listed_twice dispatches_for[1]"
   })
 }
 
@@ -98,6 +111,19 @@ test "a tag that was never given is refused, and changes nothing" {
     }
 
     expect admin().get("/centers").body == before
+  })
+}
+
+test "a malformed plan or an unknown center is refused before the tag, and doesn't use it up" {
+  with_server(() => {
+    set_up_example()
+    stale = with_tag(admin(), `"nonsense"`)
+    expect submit(stale, "bay", -1).status() == 400
+    expect submit(stale, "nope", 40).status() == 404
+
+    current = with_tag(admin(), tag_of("bay"))
+    expect submit(current, "bay", 40, ["nope"]).status() == 400
+    expect submit(current, "bay", 40, ["metro"]).status() == 204
   })
 }
 

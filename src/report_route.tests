@@ -70,6 +70,19 @@ test "a storm's ringing limit reaches its report" {
   })
 }
 
+test "of equal areas that share a center's last desks, the last by code gets the odd one" {
+  with_server(() => {
+    areas: List<Text> = ["a", "b", "c"]
+    add_centers(areas)
+    set_plan("hub", 10, [], areas)
+    for code in areas { set_plan(code, 0, ["hub"]) }
+    pose("gale", Posed { calls: areas.map(area => (area, 5)) })
+
+    found = json.decode<Report>(get_report("gale").body)
+    expect found.areas.map(area => area.answered) == [3, 3, 4, 0]
+  })
+}
+
 test "a report needs a storm, but no centers" {
   with_server(() => {
     expect get_report("calm").status() == 404

@@ -2,10 +2,11 @@
 import json
 import random
 import tasks
-import server/scenarios { anonymous, wait }
+import server/scenarios { Reply, anonymous, wait }
 import ./main {
-  Posed, add_centers, add_manager, add_planner, admin, ask, awkward_codes, get_report, outline,
-  outline_steps, pose, set_plan, storm_of, submit, submit_generated, with_server,
+  Posed, add_centers, add_manager, add_planner, admin, ask, awkward_codes, gale_with_upland,
+  get_report, outline, outline_steps, pose, refusal, set_plan, set_up_example, storm_of, submit,
+  submit_generated, with_server,
 }
 import ./plans
 import ./report { Report }
@@ -88,22 +89,24 @@ test "a shortlist needs a planner, and a bad request is told which field is wron
       expect reply.status() == 400 and reply.text_at("field") == field
     }
 
-    for (reply, field, code) in [
-      (ask(["gale", "gale"]), "storms[1]", "listed_twice"),
-      (ask(["nope"]), "storms[0]", "unknown_storm"),
-      (ask(ruled_out: [("nope", "hill")]), "ruled_out[0].center", "unknown_center"),
-      (
-        ask(ruled_out: [("west", "hill"), ("hill", "nope")]),
-        "ruled_out[1].backup",
-        "unknown_center",
-      ),
-      (ask(ruled_out: [("coast", "coast")]), "ruled_out[0].backup", "own_backup"),
-    ] {
-      expect reply.status() == 400
-      expect reply.text_at("field") == field and reply.text_at("code") == code
-    }
+    expect refusal(ask(["gale", "gale"])) == "400 listed_twice storms[1]"
+    expect refusal(ask(["nope"])) == "400 unknown_storm storms[0]"
+    expect refusal(ask(ruled_out: [("nope", "hill")])) == "400 unknown_center ruled_out[0].center"
+    expect refusal(ask(ruled_out: [("west", "hill"), ("hill", "nope")]))
+      == "400 unknown_center ruled_out[1].backup"
+    expect refusal(ask(ruled_out: [("coast", "coast")])) == "400 own_backup ruled_out[0].backup"
 
     expect ask(max_steps: 10, ruled_out: List.filled(200, ("coast", "hill"))).body == two_steps
+  })
+}
+
+test "a request is refused for its first bad storm, and only then for a bad pair" {
+  with_server(() => {
+    set_up_example()
+    own: List<(Text, Text)> = [("bay", "bay")]
+    expect refusal(ask(["nope", "nope"], ruled_out: own)) == "400 unknown_storm storms[0]"
+    expect refusal(ask(["gale", "gale", "nope"], ruled_out: own)) == "400 listed_twice storms[1]"
+    expect refusal(ask(["gale"], ruled_out: own)) == "400 own_backup ruled_out[0].backup"
   })
 }
 
@@ -149,6 +152,32 @@ test "a shortlist stops at max_steps, unless those steps answer every call" {
   })
 }
 
+// Each storm's unanswered calls, before and after the steps.
+fn totals(reply: Reply) -> List<(Int, Int)> {
+  storms = json.decode<Shortlist>(reply.body).storms
+  storms.map(storm => (storm.unanswered_before, storm.unanswered_after))
+}
+
+test "a shortlist stops once a step has taken the last spare desks" {
+  with_server(() => {
+    set_up_example()
+    pose("busy", gale_with_upland(calls: 70))
+    reply = ask(["busy"])
+    expect outline_steps(reply) == ["bay to upland, last, saves 10", "50 left, no_step_helps"]
+    expect totals(reply) == [(60, 50)]
+  })
+}
+
+test "a storm with no spare desk doesn't stop the search in another" {
+  with_server(() => {
+    set_up_example()
+    pose("full", gale_with_upland(calls: 80))
+    reply = ask(["full", "gale"])
+    expect outline_steps(reply) == ["metro to upland, last, saves 60", "60 left, no_step_helps"]
+    expect totals(reply) == [(60, 60), (60, 0)]
+  })
+}
+
 test "a step goes first if callers would hang up" {
   with_server(() => {
     set_up_season(max_ring_seconds: 30)
@@ -166,6 +195,14 @@ test "a pair is ruled out in one direction only" {
       "25 left, no_step_helps",
     ]
     expect ask(ruled_out: [("upland", "coast")]).body == two_steps
+  })
+}
+
+test "calls may still reach a ruled-out backup through another center's list" {
+  with_server(() => {
+    set_up_example()
+    expect outline_steps(ask(ruled_out: [("bay", "upland"), ("hill", "upland")]))
+      == ["metro to upland, last, saves 60", "0 left, all_answered"]
   })
 }
 

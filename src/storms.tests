@@ -1,7 +1,7 @@
 // Storing storms and reading them back, through the routes.
-import server/scenarios { kill, start }
+import server/scenarios { Reply, kill, start }
 import ./main {
-  add_centers, admin, gale, gale_reducing, get_report, pose, set_up_example, with_server,
+  Posed, add_centers, admin, gale, gale_reducing, get_report, pose, set_up_example, with_server,
   with_stored_rows,
 }
 
@@ -53,6 +53,23 @@ test "a bad storm is refused" {
     }
 
     expect admin().get("/storms").int_at("items.size") == 0
+  })
+}
+
+fn listed_codes(page: Reply) -> List<Text> {
+  List.filled_by(page.int_at("items.size"), at => page.text_at("items.{at}.code"))
+}
+
+test "storms are listed a hundred at a time, in order of code" {
+  with_server(() => {
+    set_up_example()
+    added = List.filled_by(100, number => "t{number.zero_pad(3)}")
+    for code in added { pose(code, Posed {}) }
+
+    first = admin().get("/storms")
+    expect listed_codes(first) == ["gale"] + added[..99]
+    second = admin().get("/storms?after={first.text_at("next")}")
+    expect listed_codes(second) == ["t099"] and not second.body.contains(`"next"`)
   })
 }
 
