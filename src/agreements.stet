@@ -8,6 +8,7 @@ import ./overflow
 import ./rounds
 import ./routing
 import ./scenario { Center, Scenario, max_backups }
+import ./search { Score }
 
 // `center` adds `backup` at one end of its list.
 pub data Agreement { center: Size, backup: Size, place: Place }
@@ -94,6 +95,12 @@ pub spec fn Agreement.only_goes_first_to_save_more(self, scenario: Scenario, cal
 
 // ## The search
 
+// The lower wins a tie.
+table Place.rank(self) -> Int {
+  :last  => 0
+  :first => 1
+}
+
 // The agreement that leaves the fewest calls unanswered, or none if no agreement saves a call. Of
 // those that tie, any that goes last beats any that goes first, since managers would rather keep
 // their first choice. Then it's the one whose answered calls ring least in all, and then the one
@@ -116,19 +123,17 @@ pub fn best(scenario: Scenario) -> Agreement? {
     return none
   }
 
-  // A harm is the calls left unanswered, whether the backup goes first, and the seconds of ringing.
-  // Nothing can beat this one on the last two, so whatever is chosen has to save a call.
-  var chosen: Agreement? = none, least_harm = (before.unanswered.sum(), false, 0)
+  var chosen: Agreement? = none, lowest = search.score_to_beat(before.unanswered.sum())
   for center in 0..scenario.centers.size {
     if scenario.centers[center].backups.size >= max_backups { continue }
 
     for backup, rerouted in rerouted_by_backup(scenario.centers, routes, center) {
-      invariant is_best_so_far(scenario, chosen, least_harm, center, backup)
+      invariant is_best_so_far(scenario, chosen, lowest, center, backup)
 
       for done, place in Place.all {
-        invariant is_best_so_far(scenario, chosen, least_harm, center, backup)
+        invariant is_best_so_far(scenario, chosen, lowest, center, backup)
         invariant every tried in Place.all[..done] {
-          Agreement { center, backup, place: tried }.is_no_better(scenario, least_harm)
+          Agreement { center, backup, place: tried }.is_no_better(scenario, lowest)
         }
 
         agreement = Agreement { center, backup, place }
@@ -137,9 +142,8 @@ pub fn best(scenario: Scenario) -> Agreement? {
           continue
         }
 
-        (unanswered, seconds) = harm_after(scenario, agreement, copy routes, rerouted)
-        harm = (unanswered, place is :first, seconds)
-        if harm < least_harm { (chosen, least_harm) = (agreement, harm) }
+        score = agreement.score(scenario, copy routes, rerouted)
+        if score < lowest { (chosen, lowest) = (agreement, score) }
       }
     }
   }
@@ -194,26 +198,24 @@ pub fn rerouted_by_backup(
   rerouted
 }
 
-// The calls that go unanswered, and the seconds that all the others ring, once the `rerouted` areas
-// have taken up the agreement.
-fn harm_after(
+// Its score, once the `rerouted` areas have taken it up.
+fn Agreement.score(
+  self,
   scenario: Scenario,
-  agreement: Agreement,
   take routes: List<List<Size>>,
   rerouted: [Size],
-) -> (Int, Int) {
+) -> Score {
   proved require routing.are_sound(scenario.centers, routes)
     and routes == routing.planned_routes(scenario)
-  proved require is_new_to(scenario.centers, agreement.center, agreement.backup)
+  proved require is_new_to(scenario.centers, @center, @backup)
   proved require every area, route in routes {
-    if may_reroute(scenario.centers, area, route, agreement.center, agreement.backup) {
-      rerouted.has(area)
-    }
+    if may_reroute(scenario.centers, area, route, @center, @backup) { rerouted.has(area) }
   }
 
-  claim agreement.leaves(scenario, result.0) and result.1 >= 0
+  claim @leaves(scenario, result.unanswered) and result.ring_seconds >= 0
+  claim result.rank == @place.rank()
 
-  changed = agreement.added_to(copy scenario)
+  changed = @added_to(copy scenario)
   for done, area in rerouted {
     invariant every at, route in routes {
       route == routing.planned_route(if rerouted[..done].has(at) { changed } else { scenario }, at)
@@ -230,7 +232,7 @@ fn harm_after(
       routes[area] == routing.planned_route(changed, area)
     }
   } by {
-    keeps_its_route(scenario, changed, agreement, area)
+    keeps_its_route(scenario, changed, self, area)
   }
 
   proof rounds.only_the_excess_travels(
@@ -241,8 +243,12 @@ fn harm_after(
     changed.centers.size,
   )
   prove every other: Scenario {
-    if agreement.is_all_that_differs(scenario, other) { other == changed }
+    if @is_all_that_differs(scenario, other) { other == changed }
   }
 
-  (outcome.unanswered.sum(), outcome.total_ring_seconds(changed.centers, routes))
+  Score {
+    unanswered: outcome.unanswered.sum(),
+    rank: @place.rank(),
+    ring_seconds: outcome.total_ring_seconds(changed.centers, routes),
+  }
 }

@@ -7,6 +7,7 @@ import ./overflow
 import ./rounds
 import ./routing
 import ./scenario { Center, Scenario, max_backups }
+import ./search { Score }
 
 // `center` adds `backup` to its list if there's a `place`, and `backup` starts dispatching for that
 // center's area if there's `new_dispatch`.
@@ -148,7 +149,7 @@ pub fn best(storms: [Scenario], ruled_out: Set<Pair>) -> Step? {
   }
 
   // Trying the steps can take minutes, so nobody waits for that when the totals rule them all out.
-  claim before harm_after(_, _, _, _) {
+  claim before Step.score(_, _, _, _, _) {
     any storm in storms { has_room_to_improve(storm) }
   }
 
@@ -165,28 +166,26 @@ pub fn best(storms: [Scenario], ruled_out: Set<Pair>) -> Step? {
     prove today.map(played => played.unanswered.sum()) == storms.map(storm => unanswered_in(storm))
   }
 
-  // A harm is the calls left unanswered, the kind's rank, and the seconds of ringing. Nothing can
-  // beat this one on the last two, so whatever is chosen has to save a call.
-  var chosen: Step? = none, least_harm = (today.sum(played => played.unanswered.sum()), 0, 0)
+  var chosen: Step? = none
+  var lowest = search.score_to_beat(today.sum(played => played.unanswered.sum()))
   for center in 0..size {
-    invariant is_best_so_far(storms, ruled_out, chosen, least_harm, center, 0, 0)
+    invariant is_best_so_far(storms, ruled_out, chosen, lowest, center, 0, 0)
 
     rerouted = List.filled_by(storms.size, at => {
       agreements.rerouted_by_backup(storms[at].centers, today[at].routes, center)
     })
 
     for backup in 0..size {
-      invariant is_best_so_far(storms, ruled_out, chosen, least_harm, center, backup, 0)
+      invariant is_best_so_far(storms, ruled_out, chosen, lowest, center, backup, 0)
 
       if ruled_out.has(Pair { center, backup }) { continue }
 
       for rank, kind in kinds {
-        invariant is_best_so_far(storms, ruled_out, chosen, least_harm, center, backup, rank)
+        invariant is_best_so_far(storms, ruled_out, chosen, lowest, center, backup, rank)
 
         step = Step { center, backup, place: kind.place, new_dispatch: kind.new_dispatch }
-        (unanswered, seconds) = harm_after(step, storms, today, rerouted) else continue
-        harm = (unanswered, rank, seconds)
-        if harm < least_harm { (chosen, least_harm) = (step, harm) }
+        score = step.score(rank, storms, today, rerouted) else continue
+        if score < lowest { (chosen, lowest) = (step, score) }
       }
     }
   }
@@ -218,38 +217,41 @@ fn play(storm: Scenario, take routes: List<List<Size>>) -> Played {
   Played { routes, unanswered: outcome.unanswered, seconds }
 }
 
-// The unanswered calls and the seconds of ringing in all the storms, once the step is taken. It's
-// none if the step can't be taken, or would leave an area worse off. For each storm and backup,
-// `rerouted` has the areas that would be affected if the step's center added that backup.
-fn harm_after(
-  step: Step,
+// Its score over all the storms, where `rank` is its kind's. It's none if the step can't be taken,
+// or would leave an area worse off. For each storm and backup, `rerouted` has the areas that would
+// be affected if the step's center added that backup.
+fn Step.score(
+  self,
+  rank: Int,
   storms: [Scenario],
   today: [Played],
   rerouted: [List<List<Size>>],
-) -> (Int, Int)? {
-  proved require step.place is not none or step.new_dispatch
-  proved require every storm in storms { max(step.center, step.backup) < storm.centers.size }
+) -> Score? {
+  proved require @place is not none or @new_dispatch
+  proved require every storm in storms { max(@center, @backup) < storm.centers.size }
   proved require today.size == storms.size and rerouted.size == storms.size
   proved require every at, storm in storms {
-    today[at].is_of(storm) and lists_the_rerouted(rerouted[at], storm, step.center)
+    today[at].is_of(storm) and lists_the_rerouted(rerouted[at], storm, @center)
   }
 
-  claim (result is not none) == step.suits(storms)
-  claim if result is some(harm) { harm.0 == step.leaves(storms) and harm.1 >= 0 }
+  claim (result is not none) == @suits(storms)
+  claim if result is some(score) {
+    score.unanswered == @leaves(storms) and score.rank == rank and score.ring_seconds >= 0
+  }
 
-  var unanswered = 0, seconds = 0
+  var unanswered = 0, ring_seconds = 0
   for at, storm in storms {
     // The step suits each storm so far, and the total is what a whole replay of those would give.
-    invariant step.suits(storms[..at]) and unanswered == step.leaves(storms[..at]) and seconds >= 0
+    invariant @suits(storms[..at]) and unanswered == @leaves(storms[..at]) and ring_seconds >= 0
 
-    if not step.fits(storm) { return none }
+    if not @fits(storm) { return none }
 
-    harm = try today[at].harm_after(step, storm, rerouted[at][step.backup])
-    unanswered += harm.0
-    seconds += harm.1
+    score = try @score_in_one_storm(rank, storm, today[at], rerouted[at][@backup])
+    unanswered += score.unanswered
+    ring_seconds += score.ring_seconds
   }
 
-  (unanswered, seconds)
+  Score { unanswered, rank, ring_seconds }
 }
 
 // Whether the plans have room for all that it does, and don't have any of it already.
@@ -260,22 +262,30 @@ fn Step.fits(self, scenario: Scenario) -> Bool {
     and not (@new_dispatch and scenario.centers[@backup].dispatches_for[@center])
 }
 
-fn Played.harm_after(self, step: Step, storm: Scenario, rerouted: [Size]) -> (Int, Int)? {
-  proved require @is_of(storm) and step.can_be_taken(storm)
-  proved require has_the_rerouted(rerouted, storm, step.center, step.backup)
-  claim (result is not none) == step.harms_no_area(storm)
-  claim if result is some(harm) { harm.0 == unanswered_in(step.after(storm)) and harm.1 >= 0 }
-
-  // New dispatching only affects the center's own area.
-  var areas: List<Size> = if step.place is none { [] } else { copy rerouted }
-  if step.new_dispatch { areas.push(step.center) }
-  if areas.is_empty() {
-    proof rerouting_is_enough(step, storm, areas, @routes)
-    return (@unanswered.sum(), @seconds)
+fn Step.score_in_one_storm(
+  self,
+  rank: Int,
+  storm: Scenario,
+  today: Played,
+  rerouted: [Size],
+) -> Score? {
+  proved require today.is_of(storm) and @can_be_taken(storm)
+  proved require has_the_rerouted(rerouted, storm, @center, @backup)
+  claim (result is not none) == @harms_no_area(storm)
+  claim if result is some(score) {
+    score.unanswered == unanswered_in(@after(storm)) and score.ring_seconds >= 0
   }
 
-  changed = step.taken_in(storm)
-  var routes = copy @routes
+  // New dispatching only affects the center's own area.
+  var areas: List<Size> = if @place is none { [] } else { copy rerouted }
+  if @new_dispatch { areas.push(@center) }
+  if areas.is_empty() {
+    proof rerouting_is_enough(self, storm, areas, today.routes)
+    return Score { unanswered: today.unanswered.sum(), rank, ring_seconds: today.seconds }
+  }
+
+  changed = @taken_in(storm)
+  var routes = copy today.routes
   for done, area in areas {
     invariant routes.size == storm.centers.size and every at, route in routes {
       route == routing.planned_route(if areas[..done].has(at) { changed } else { storm }, at)
@@ -286,11 +296,11 @@ fn Played.harm_after(self, step: Step, storm: Scenario, rerouted: [Size]) -> (In
     routes[area] = routing.route(changed, area)
   }
 
-  proof rerouting_is_enough(step, storm, areas, routes)
+  proof rerouting_is_enough(self, storm, areas, routes)
   after = play(changed, routes)
   for area, calls in after.unanswered {
-    if calls > @unanswered[area] { return none }
+    if calls > today.unanswered[area] { return none }
   }
 
-  (after.unanswered.sum(), after.seconds)
+  Score { unanswered: after.unanswered.sum(), rank, ring_seconds: after.seconds }
 }

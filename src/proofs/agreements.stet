@@ -11,7 +11,7 @@ spec fn Agreement.leaves(self, scenario: Scenario, calls: Int) -> Bool {
 spec fn is_best_so_far(
   scenario: Scenario,
   chosen: Agreement?,
-  harm: (Int, Bool, Int),
+  lowest: Score,
   center: Int,
   backup: Int,
 ) -> Bool {
@@ -19,18 +19,18 @@ spec fn is_best_so_far(
   (if chosen is some(agreement) {
     agreement.center < size
       and agreement.backup < size
-      and agreement.leaves(scenario, harm.0)
-      and harm.0 < unanswered_in(scenario)
-      and harm.1 == (agreement.place is :first)
+      and agreement.leaves(scenario, lowest.unanswered)
+      and lowest.unanswered < unanswered_in(scenario)
+      and lowest.rank == agreement.place.rank()
   } else {
-    harm.0 == unanswered_in(scenario) and not harm.1 and harm.2 == 0
+    lowest.unanswered == unanswered_in(scenario) and lowest.rank == 0 and lowest.ring_seconds == 0
   })
     and every tried in 0..size {
       every added in 0..size {
         if tried < center or (tried == center and added < backup) {
-          Agreement { center: tried, backup: added, place: :first }.is_no_better(scenario, harm)
+          Agreement { center: tried, backup: added, place: :first }.is_no_better(scenario, lowest)
             and Agreement { center: tried, backup: added, place: :last }.is_no_better(
-              scenario, harm,
+              scenario, lowest,
             )
         }
       }
@@ -38,8 +38,9 @@ spec fn is_best_so_far(
 }
 
 // If the best so far goes first, one that goes last mustn't even tie with it.
-spec fn Agreement.is_no_better(self, scenario: Scenario, harm: (Int, Bool, Int)) -> Bool {
-  @leaves_at_least(scenario, if harm.1 and @place is :last { harm.0 + 1 } else { harm.0 })
+spec fn Agreement.is_no_better(self, scenario: Scenario, lowest: Score) -> Bool {
+  would_win_a_tie = @place.rank() < lowest.rank
+  @leaves_at_least(scenario, lowest.unanswered + if would_win_a_tie { 1 } else { 0 })
 }
 
 pub spec fn is_new_to(centers: [Center], center: Int, backup: Size) -> Bool {

@@ -1,28 +1,28 @@
 // Why the search for a step tries them all, and why its shortcuts lose nothing.
 part of steps
 
-// Of the steps that come before this center, backup and kind, `chosen` does the least harm.
+// Of the steps that come before this center, backup and kind, `chosen` has the `lowest` score.
 spec fn is_best_so_far(
   storms: [Scenario],
   ruled_out: Set<Pair>,
   chosen: Step?,
-  harm: (Int, Int, Int),
+  lowest: Score,
   center: Int,
   backup: Int,
   rank: Int,
 ) -> Bool {
   (if chosen is some(step) {
     step.is_allowed(storms, ruled_out)
-      and harm.0 == step.leaves(storms)
-      and harm.0 < unanswered_in_all(storms)
-      and harm.1 == step.kind_rank()
+      and lowest.unanswered == step.leaves(storms)
+      and lowest.unanswered < unanswered_in_all(storms)
+      and lowest.rank == step.kind_rank()
   } else {
-    harm.0 == unanswered_in_all(storms) and harm.1 == 0 and harm.2 == 0
+    lowest.unanswered == unanswered_in_all(storms) and lowest.rank == 0 and lowest.ring_seconds == 0
   })
     and every tried: Step {
       if tried.comes_before(center, backup, rank) and tried.is_allowed(storms, ruled_out) {
-        tried.leaves(storms) > harm.0
-          or (tried.leaves(storms) == harm.0 and tried.kind_rank() >= harm.1)
+        tried.leaves(storms) > lowest.unanswered
+          or (tried.leaves(storms) == lowest.unanswered and tried.kind_rank() >= lowest.rank)
       }
     }
 }
