@@ -4,11 +4,10 @@
 part proofs/agreements
 
 import json { Json }
-import ./overflow
 import ./rounds
 import ./routing
 import ./scenario { Center, Scenario, max_backups }
-import ./search { Score }
+import ./search { Played, Score }
 
 // `center` adds `backup` at one end of its list.
 pub data Agreement { center: Size, backup: Size, place: Place }
@@ -116,18 +115,17 @@ pub fn best(scenario: Scenario) -> Agreement? {
     }
   }
 
-  routes = routing.routes(scenario)
-  before = overflow.play(scenario.centers, routes)
-  if before.unanswered.sum() == 0 or before.spare.sum() == 0 {
+  today = search.play(scenario)
+  if not today.could_improve() {
     proof nothing_helps(scenario)
     return none
   }
 
-  var chosen: Agreement? = none, lowest = search.score_to_beat(before.unanswered.sum())
+  var chosen: Agreement? = none, lowest = search.score_to_beat(today.unanswered.sum())
   for center in 0..scenario.centers.size {
     if scenario.centers[center].backups.size >= max_backups { continue }
 
-    for backup, rerouted in rerouted_by_backup(scenario.centers, routes, center) {
+    for backup, rerouted in rerouted_by_backup(scenario.centers, today.routes, center) {
       invariant is_best_so_far(scenario, chosen, lowest, center, backup)
 
       for done, place in Place.all {
@@ -142,7 +140,7 @@ pub fn best(scenario: Scenario) -> Agreement? {
           continue
         }
 
-        score = agreement.score(scenario, copy routes, rerouted)
+        score = agreement.score(scenario, today, rerouted)
         if score < lowest { (chosen, lowest) = (agreement, score) }
       }
     }
@@ -199,16 +197,9 @@ pub fn rerouted_by_backup(
 }
 
 // Its score, once the `rerouted` areas have taken it up.
-fn Agreement.score(
-  self,
-  scenario: Scenario,
-  take routes: List<List<Size>>,
-  rerouted: [Size],
-) -> Score {
-  proved require routing.are_sound(scenario.centers, routes)
-    and routes == routing.planned_routes(scenario)
-  proved require is_new_to(scenario.centers, @center, @backup)
-  proved require every area, route in routes {
+fn Agreement.score(self, scenario: Scenario, today: Played, rerouted: [Size]) -> Score {
+  proved require today.is_of(scenario) and is_new_to(scenario.centers, @center, @backup)
+  proved require every area, route in today.routes {
     if may_reroute(scenario.centers, area, route, @center, @backup) { rerouted.has(area) }
   }
 
@@ -216,20 +207,12 @@ fn Agreement.score(
   claim result.rank == @place.rank()
 
   changed = @added_to(copy scenario)
-  for done, area in rerouted {
-    invariant every at, route in routes {
-      route == routing.planned_route(if rerouted[..done].has(at) { changed } else { scenario }, at)
-    }
-
-    routes[area] = routing.route(changed, area)
-  }
-
-  outcome = overflow.play(changed.centers, routes)
+  after = today.replay(changed, rerouted)
 
   // These routes only differ from a whole replay's where an area has no excess to send.
-  prove every area in 0..routes.size {
+  prove every area in 0..after.routes.size {
     if rounds.has_excess(scenario.centers, area) {
-      routes[area] == routing.planned_route(changed, area)
+      after.routes[area] == routing.planned_route(changed, area)
     }
   } by {
     keeps_its_route(scenario, changed, self, area)
@@ -237,7 +220,7 @@ fn Agreement.score(
 
   proof rounds.only_the_excess_travels(
     changed.centers,
-    routes,
+    after.routes,
     changed.centers,
     routing.planned_routes(changed),
     changed.centers.size,
@@ -246,9 +229,5 @@ fn Agreement.score(
     if @is_all_that_differs(scenario, other) { other == changed }
   }
 
-  Score {
-    unanswered: outcome.unanswered.sum(),
-    rank: @place.rank(),
-    ring_seconds: outcome.total_ring_seconds(changed.centers, routes),
-  }
+  after.score(@place.rank())
 }

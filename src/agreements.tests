@@ -1,3 +1,4 @@
+import ./overflow
 import ./samples { center }
 import ./scenario { Seconds }
 

@@ -3,11 +3,10 @@
 part proofs/steps
 
 import ./agreements { Agreement, Place, unanswered_by_area, unanswered_in }
-import ./overflow
 import ./rounds
 import ./routing
 import ./scenario { Center, Scenario, max_backups }
-import ./search { Score }
+import ./search { Played, Score }
 
 // `center` adds `backup` to its list if there's a `place`, and `backup` starts dispatching for that
 // center's area if there's `new_dispatch`.
@@ -117,12 +116,6 @@ pub spec fn none_helps(storms: [Scenario], ruled_out: Set<Pair>) -> Bool {
   }
 }
 
-// It ends with both a call that's unanswered and a desk that's spare.
-spec fn has_room_to_improve(storm: Scenario) -> Bool {
-  end = rounds.at_end(storm.centers, routing.planned_routes(storm))
-  end.waiting.sum() != 0 and end.spare.sum() != 0
-}
-
 // ## The search
 
 data Kind { place: Place?, new_dispatch: Bool }
@@ -150,22 +143,21 @@ pub fn best(storms: [Scenario], ruled_out: Set<Pair>) -> Step? {
 
   // Trying the steps can take minutes, so nobody waits for that when the totals rule them all out.
   claim before Step.score(_, _, _, _, _) {
-    any storm in storms { has_room_to_improve(storm) }
+    any storm in storms { search.has_room_to_improve(storm) }
   }
 
-  if not any_could_improve(storms) {
+  today = storms.map(storm => search.play(storm))
+  if not today.any(played => played.could_improve()) {
     proof nothing_helps(storms, ruled_out)
     return none
   }
-
-  size = storms[0].centers.size
-  today = storms.map(storm => play(storm, routing.routes(storm)))
 
   // The search starts from what a whole replay of today's plans would give.
   prove today.sum(played => played.unanswered.sum()) == unanswered_in_all(storms) by {
     prove today.map(played => played.unanswered.sum()) == storms.map(storm => unanswered_in(storm))
   }
 
+  size = storms[0].centers.size
   var chosen: Step? = none
   var lowest = search.score_to_beat(today.sum(played => played.unanswered.sum()))
   for center in 0..size {
@@ -191,30 +183,6 @@ pub fn best(storms: [Scenario], ruled_out: Set<Pair>) -> Step? {
   }
 
   chosen
-}
-
-fn any_could_improve(storms: [Scenario]) -> Bool {
-  claim result == any storm in storms { has_room_to_improve(storm) }
-
-  for storm in storms {
-    outcome = overflow.play(storm.centers, routing.routes(storm))
-    if outcome.unanswered.sum() > 0 and outcome.spare.sum() > 0 { return true }
-  }
-
-  false
-}
-
-// Each area's route and unanswered calls in one storm, and the seconds that all the others ring.
-data Played { routes: List<List<Size>>, unanswered: List<Int>, seconds: Int }
-
-fn play(storm: Scenario, take routes: List<List<Size>>) -> Played {
-  proved require routing.are_sound(storm.centers, routes)
-  claim result.routes == old routes and result.seconds >= 0
-  claim result.unanswered == rounds.at_end(storm.centers, result.routes).waiting
-
-  outcome = overflow.play(storm.centers, routes)
-  seconds = outcome.total_ring_seconds(storm.centers, routes)
-  Played { routes, unanswered: outcome.unanswered, seconds }
 }
 
 // Its score over all the storms, where `rank` is its kind's. It's none if the step can't be taken,
@@ -262,6 +230,7 @@ fn Step.fits(self, scenario: Scenario) -> Bool {
     and not (@new_dispatch and scenario.centers[@backup].dispatches_for[@center])
 }
 
+// It's none if the step would leave an area worse off in this storm.
 fn Step.score_in_one_storm(
   self,
   rank: Int,
@@ -281,26 +250,14 @@ fn Step.score_in_one_storm(
   if @new_dispatch { areas.push(@center) }
   if areas.is_empty() {
     proof rerouting_is_enough(self, storm, areas, today.routes)
-    return Score { unanswered: today.unanswered.sum(), rank, ring_seconds: today.seconds }
+    return today.score(rank)
   }
 
-  changed = @taken_in(storm)
-  var routes = copy today.routes
-  for done, area in areas {
-    invariant routes.size == storm.centers.size and every at, route in routes {
-      route == routing.planned_route(if areas[..done].has(at) { changed } else { storm }, at)
-    }
-
-    invariant routing.are_sound(changed.centers, routes)
-
-    routes[area] = routing.route(changed, area)
-  }
-
-  proof rerouting_is_enough(self, storm, areas, routes)
-  after = play(changed, routes)
+  after = today.replay(@taken_in(storm), areas)
+  proof rerouting_is_enough(self, storm, areas, after.routes)
   for area, calls in after.unanswered {
     if calls > today.unanswered[area] { return none }
   }
 
-  Score { unanswered: after.unanswered.sum(), rank, ring_seconds: after.seconds }
+  after.score(rank)
 }

@@ -1,4 +1,5 @@
 import ./model
+import ./overflow
 import ./samples { center }
 import ./scenario { Center }
 

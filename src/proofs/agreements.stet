@@ -77,16 +77,10 @@ pub proof fn goes_last_on_an_empty_list(scenario: Scenario, chosen: Agreement, c
 
 // ## Giving up early
 
-// No agreement changes the calls or the desks, so none can help if either has run out.
 proof fn nothing_helps(scenario: Scenario) {
-  require {
-    end = rounds.at_end(scenario.centers, routing.planned_routes(scenario))
-    end.waiting.sum() == 0 or end.spare.sum() == 0
-  }
-
+  require not search.has_room_to_improve(scenario)
   claim none_leaves_fewer(scenario, unanswered_in(scenario))
 
-  rounds.keeps_count(scenario.centers, routing.planned_routes(scenario), scenario.centers.size)
   prove every agreement: Agreement {
     every changed: Scenario {
       if agreement.is_all_that_differs(scenario, changed) {
@@ -94,9 +88,7 @@ proof fn nothing_helps(scenario: Scenario) {
       }
     }
   } by {
-    rounds.keeps_count(changed.centers, routing.planned_routes(changed), changed.centers.size)
-    prove rounds.after(changed.centers, routing.planned_routes(changed), 0)
-      == rounds.after(scenario.centers, routing.planned_routes(scenario), 0)
+    search.saves_no_call(scenario, changed)
   }
 }
 

@@ -37,36 +37,17 @@ spec fn Step.comes_before(self, center: Int, backup: Int, rank: Int) -> Bool {
     or (@center == center and (@backup < backup or (@backup == backup and @kind_rank() < rank)))
 }
 
-spec fn Played.is_of(self, storm: Scenario) -> Bool {
-  @routes == routing.planned_routes(storm)
-    and routing.are_sound(storm.centers, @routes)
-    and @unanswered == unanswered_by_area(storm)
-    and @seconds >= 0
-}
-
 // ## Giving up early
 
-// No step changes the calls or the desks, so none can help where either has run out.
 proof fn nothing_helps(storms: [Scenario], ruled_out: Set<Pair>) {
-  require every storm in storms { not has_room_to_improve(storm) }
+  require every storm in storms { not search.has_room_to_improve(storm) }
   claim none_helps(storms, ruled_out)
 
   prove every step: Step { step.leaves(storms) >= unanswered_in_all(storms) } by {
     prove every storm in storms { unanswered_in(storm) <= unanswered_in(step.after(storm)) } by {
-      saves_no_call(step, storm)
+      search.saves_no_call(storm, step.after(storm))
     }
   }
-}
-
-proof fn saves_no_call(step: Step, storm: Scenario) {
-  require not has_room_to_improve(storm)
-  claim unanswered_in(step.after(storm)) >= unanswered_in(storm)
-
-  changed = step.after(storm)
-  rounds.keeps_count(storm.centers, routing.planned_routes(storm), storm.centers.size)
-  rounds.keeps_count(changed.centers, routing.planned_routes(changed), changed.centers.size)
-  prove rounds.after(changed.centers, routing.planned_routes(changed), 0)
-    == rounds.after(storm.centers, routing.planned_routes(storm), 0)
 }
 
 // ## Skipping areas
