@@ -2,13 +2,10 @@
 import error
 import format { Flat }
 import json { Json }
-import tasks
-import server/db
 import server/http
 import server/verbs { Verbs }
 import ./access { Bearer, Planner }
 import ./centers { Roster }
-import ./database
 import ./names { Code }
 import ./plans { Plan }
 import ./report { Report }
@@ -16,20 +13,13 @@ import ./scenario { Center, Scenario }
 import ./shortlist { Question, Shortlist }
 import ./steps { Pair }
 import ./storms { Storm }
-
-// A large and tangled region has tens of thousands of agreements to try, each in two places.
-const max_request_time = 10m
+import ./time_limits
 
 pub fn add_routes(edit router: http.Router<Bearer>) {
-  router.with(http.Options { time_limit: max_request_time }, group => {
+  router.with(time_limits.long_route(), group => {
     group.read("GET /storms/:code/report", run_storm)
     group.read("POST /shortlist", make_shortlist)
   })
-}
-
-// How much longer the request may wait for the database. Admitting its caller counts too.
-fn database_time_left() -> Duration {
-  database.max_wait - (max_request_time - tasks.deadline_left())
 }
 
 // ## Reports
@@ -42,9 +32,8 @@ data Run is Json {
 }
 
 fn run_storm(planner: Planner, request: http.Request, code: Code) -> Run {
-  // The snapshot ends before the work begins, so that the work holds no connection.
-  (storm, region) = tasks.limit_waits(database_time_left(), () => {
-    db.snapshot(tx => (storms.load(planner, edit tx, code), plans.load_all(edit tx)))
+  (storm, region) = time_limits.snapshot(tx => {
+    (storms.load(planner, edit tx, code), plans.load_all(edit tx))
   })
 
   Run {
@@ -122,29 +111,17 @@ data Wanted is Json { storms: StormList, max_steps: StepCount, ruled_out: PairLi
 data Answer is Json { shortlist: Flat<Shortlist>, centers_without_plans: List<Text> }
 
 fn make_shortlist(planner: Planner, request: http.Request, wanted: Wanted) -> Answer {
-  (season, region) = tasks.limit_waits(database_time_left(), () => db.snapshot(tx => {
+  (season, region) = time_limits.snapshot(tx => {
     season = storms.load_list(planner, edit tx, "storms", wanted.storms)
     check_pairs(centers.roster(edit tx), wanted.ruled_out)
     (season, plans.load_all(edit tx))
-  }))
-
-  found = in_time(() => request.compute(() => shortlist.of(question_of(region, season, wanted))))
-  Answer { shortlist: Flat(found), centers_without_plans: without_plans(region) }
-}
-
-// This is under the route's own limit, whose error wouldn't say what to do.
-const max_search_time = 5m
-
-// A search that's stopped gives nothing, so a list is never cut short.
-fn in_time(search: fn() -> Shortlist fails error.Error) -> Shortlist {
-  tasks.limit_waits(max_search_time, () => search() catch e {
-    if tasks.cancel_reason() != :timed_out { fail e }
-    fail error.new(
-      422,
-      "that took too long, so ask for fewer storms or steps",
-      code: "ask_for_less",
-    )
   })
+
+  found = time_limits.limit_search(() => {
+    request.compute(() => shortlist.of(question_of(region, season, wanted)))
+  })
+
+  Answer { shortlist: Flat(found), centers_without_plans: without_plans(region) }
 }
 
 fn check_pairs(roster: Roster, ruled_out: [NamedPair]) {

@@ -8,10 +8,10 @@ fn search_for(time: Duration) -> Shortlist {
 }
 
 test "a search that runs out of time gives no list, and says to ask for less" {
-  expect in_time(() => search_for(299s)).stopped_because is :all_answered
-  expect in_time(() => search_for(301s)) fails error.Error { status: 422, .. }
+  expect limit_search(() => search_for(299s)).stopped_because is :all_answered
+  expect limit_search(() => search_for(301s)) fails error.Error { status: 422, .. }
 }
 
 test "a search that fails for another reason isn't blamed on its size" {
-  expect in_time(() => fail error.unavailable()) fails error.Error { status: 503, .. }
+  expect limit_search(() => fail error.unavailable()) fails error.Error { status: 503, .. }
 }
