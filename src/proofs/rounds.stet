@@ -37,8 +37,8 @@ pub proof fn only_the_excess_travels(
     only_the_excess_travels(centers, routes, others, other_routes, round - 1)
     before = after(centers, routes, round - 1)
 
-    // Nothing here says that a route only names real centers, so this has to hold for any number
-    // that one could hold. Its items are Sizes, and the largest Size is 1 << 56.
+    // Nothing here says that a route only names real centers, so this step covers any number that
+    // one could hold. Its items are Sizes, and the largest Size is 1 << 56.
     prove every center in 0..(1 << 56) + 1 {
       every areas in 0..routes.size + 1 {
         ringing_at(center, round, routes, before.waiting, areas)
