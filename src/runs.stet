@@ -6,10 +6,10 @@ import server/http
 import server/verbs { Verbs }
 import ./access { Bearer, Planner }
 import ./centers { Roster }
+import ./inputs
 import ./names { Code }
 import ./plans { Plan }
 import ./report { Report }
-import ./scenario { Center, Scenario }
 import ./shortlist { Question, Shortlist }
 import ./steps { Pair }
 import ./storms { Storm }
@@ -38,8 +38,8 @@ fn run_storm(planner: Planner, request: http.Request, code: Code) -> Run {
 
   Run {
     storm: code,
-    centers_without_plans: without_plans(region),
-    centers_left_out: left_out_of(storm, region),
+    centers_without_plans: inputs.without_plans(region),
+    centers_left_out: inputs.left_out_of(storm, region),
     report: Flat(request.compute(() => report_on(region, storm))),
   }
 }
@@ -56,7 +56,7 @@ fn report_on(region: [Plan], storm: Storm) -> Report {
   claim every at, load in result.centers {
     load.capacity == region[at].capacity
       and load.reduced_to == storm.reduced_to.get(load.center)
-      and load.is_closed == closes(storm, load.center)
+      and load.is_closed == inputs.closes(storm, load.center)
   }
 
   // Whatever a storm says, nobody is counted on for more calls than either figure.
@@ -74,15 +74,11 @@ fn report_on(region: [Plan], storm: Storm) -> Report {
   }
 
   codes = region.map(plan => plan.code)
-  report.of(scenario_of(region, codes, storm), codes)
-}
-
-spec fn closes(storm: Storm, center: Str) -> Bool {
-  any closed in storm.closed { closed == center }
+  report.of(inputs.scenario_of(region, codes, storm), codes)
 }
 
 spec fn desks_left(storm: Storm, plan: Plan) -> Int {
-  if closes(storm, plan.code) { return 0 }
+  if inputs.closes(storm, plan.code) { return 0 }
   figure = storm.reduced_to.get(plan.code) else return plan.capacity
   min(figure, plan.capacity)
 }
@@ -121,7 +117,7 @@ fn make_shortlist(planner: Planner, request: http.Request, wanted: Wanted) -> An
     request.compute(() => shortlist.of(question_of(region, season, wanted)))
   })
 
-  Answer { shortlist: Flat(found), centers_without_plans: without_plans(region) }
+  Answer { shortlist: Flat(found), centers_without_plans: inputs.without_plans(region) }
 }
 
 fn check_pairs(roster: Roster, ruled_out: [NamedPair]) {
@@ -143,11 +139,15 @@ fn question_of(region: [Plan], season: [Storm], wanted: Wanted) -> Question {
   claim every at, storm in result.storms {
     storm.max_ring_seconds == season[at].max_ring_seconds
       and storm.centers.size == region.size
-      and every own, center in storm.centers { stands_for(center, region[own], region, season[at]) }
+      and every own, center in storm.centers {
+        inputs.stands_for(center, region[own], region, season[at])
+      }
   }
 
   claim result.centers_left_out.size == season.size
-  claim every at, codes in result.centers_left_out { are_left_out(codes, season[at], region) }
+  claim every at, codes in result.centers_left_out {
+    inputs.are_left_out(codes, season[at], region)
+  }
 
   // Just the pairs that were named are ruled out, each in its own direction.
   claim every named in wanted.ruled_out {
@@ -165,9 +165,9 @@ fn question_of(region: [Plan], season: [Storm], wanted: Wanted) -> Question {
   })
 
   Question {
-    storms: season.map(storm => scenario_of(region, codes, storm)),
+    storms: season.map(storm => inputs.scenario_of(region, codes, storm)),
     storm_codes: wanted.storms.map(code => Text(code)),
-    centers_left_out: season.map(storm => left_out_of(storm, region)),
+    centers_left_out: season.map(storm => inputs.left_out_of(storm, region)),
     codes,
     ruled_out: Set.of(ruled_out),
     max_steps: wanted.max_steps,
@@ -176,59 +176,4 @@ fn question_of(region: [Plan], season: [Storm], wanted: Wanted) -> Question {
 
 spec fn NamedPair.is_of(self, pair: Pair, codes: [Text]) -> Bool {
   codes.get(pair.center) == @center and codes.get(pair.backup) == @backup
-}
-
-// ## From stored rows to scenarios
-
-fn without_plans(region: [Plan]) -> List<Text> {
-  region.filter(plan => plan.submitted_at is none).map(plan => plan.code)
-}
-
-// These make no calls, so they look idle, though the planner never said that they would be.
-fn left_out_of(storm: Storm, region: [Plan]) -> List<Text> {
-  claim are_left_out(result, storm, region)
-
-  region.map(plan => plan.code).filter(code => not storm.calls.has(code))
-}
-
-// Each center either has a figure in the storm's `calls` or is listed, and nothing else is listed.
-spec fn are_left_out(codes: [Text], storm: Storm, region: [Plan]) -> Bool {
-  (every plan in region { storm.calls.has(plan.code) != codes.has(plan.code) })
-    and every code in codes {
-      any plan in region { plan.code == code }
-    }
-}
-
-spec fn stands_for(center: Center, plan: Plan, region: [Plan], storm: Storm) -> Bool {
-  center.capacity == plan.capacity
-    and center.ring_seconds == plan.ring_seconds
-    and center.offered == (storm.calls.get(plan.code) else 0)
-    and center.is_closed == closes(storm, plan.code)
-    and center.reduced_to == storm.reduced_to.get(plan.code)
-    and center.backups.size == plan.backups.size
-    and (every rank, backup in center.backups {
-      backup < region.size and region[backup].code == plan.backups[rank]
-    })
-    and center.dispatches_for.size == region.size
-    and every area, home in region {
-      center.dispatches_for[area] == (home.code == plan.code or plan.dispatches_for.has(home.code))
-    }
-}
-
-fn scenario_of(region: [Plan], codes: [Text], storm: Storm) -> Scenario {
-  proved require codes == region.map(plan => plan.code)
-  claim result.max_ring_seconds == storm.max_ring_seconds and result.centers.size == region.size
-  claim every at, center in result.centers { stands_for(center, region[at], region, storm) }
-
-  centers = region.map(plan => Center {
-    capacity: plan.capacity,
-    ring_seconds: plan.ring_seconds,
-    backups: plan.backups.map(backup => codes.find(backup) else panic("a backup is a center")),
-    dispatches_for: codes.map(area => area == plan.code or plan.dispatches_for.has(area)),
-    offered: storm.calls.get(plan.code) else 0,
-    is_closed: storm.closed.any(closed => closed == plan.code),
-    reduced_to: storm.reduced_to.get(plan.code),
-  })
-
-  Scenario { centers, max_ring_seconds: storm.max_ring_seconds }
 }
