@@ -15,7 +15,8 @@ import ./accounts
 import ./centers
 import ./database
 import ./plans
-import ./runs
+import ./report_route
+import ./shortlist_route
 import ./storms
 
 // Only these write to the database. A plan's tables are only open to one that takes a PlanEditor or
@@ -36,7 +37,8 @@ fn add_routes(edit router: http.Router<Bearer>) {
   centers.add_routes(edit router)
   plans.add_routes(edit router)
   storms.add_routes(edit router)
-  runs.add_routes(edit router)
+  report_route.add_routes(edit router)
+  shortlist_route.add_routes(edit router)
   router.health("/healthz", database_answers)
 }
 

@@ -1,0 +1,75 @@
+// What a planner may ask of a shortlist, and the question that it puts to the search.
+import error
+import json { Json }
+import ./centers { Roster }
+import ./inputs
+import ./names { Code }
+import ./plans { Plan }
+import ./shortlist { Question }
+import ./steps { Pair }
+import ./storms { Storm }
+
+pub type StormList = List<Code> where 1 <= it.size <= 5
+pub type StepCount = Int where 1 <= it <= 10
+pub type PairList = List<NamedPair> where it.size <= 200
+
+pub data NamedPair { center: Code, backup: Code }
+pub data Wanted is Json { storms: StormList, max_steps: StepCount, ruled_out: PairList = [] }
+
+pub fn check_pairs(roster: Roster, ruled_out: [NamedPair]) {
+  for at, pair in ruled_out {
+    roster.check("ruled_out[{at}].center", pair.center)
+    roster.check("ruled_out[{at}].backup", pair.backup)
+    if pair.backup == pair.center {
+      fail error.with_field(
+        error.bad_request("can't be its own backup", code: "own_backup"),
+        "ruled_out[{at}].backup",
+      )
+    }
+  }
+}
+
+pub fn question_of(region: [Plan], season: [Storm], wanted: Wanted) -> Question {
+  claim result.codes == region.map(plan => plan.code) and result.storm_codes == wanted.storms
+  claim result.max_steps == wanted.max_steps and result.storms.size == season.size
+  claim every at, storm in result.storms {
+    storm.max_ring_seconds == season[at].max_ring_seconds
+      and storm.centers.size == region.size
+      and every own, center in storm.centers {
+        inputs.stands_for(center, region[own], region, season[at])
+      }
+  }
+
+  claim result.centers_left_out.size == season.size
+  claim every at, codes in result.centers_left_out {
+    inputs.are_left_out(codes, season[at], region)
+  }
+
+  // Just the pairs that were named are ruled out, each in its own direction.
+  claim every named in wanted.ruled_out {
+    any pair in result.ruled_out { named.is_of(pair, result.codes) }
+  }
+
+  claim every pair in result.ruled_out {
+    any named in wanted.ruled_out { named.is_of(pair, result.codes) }
+  }
+
+  codes = region.map(plan => plan.code)
+  ruled_out = wanted.ruled_out.map(pair => Pair {
+    center: codes.find(pair.center) else panic("the pairs were checked"),
+    backup: codes.find(pair.backup) else panic("the pairs were checked"),
+  })
+
+  Question {
+    storms: season.map(storm => inputs.scenario_of(region, codes, storm)),
+    storm_codes: wanted.storms.map(code => Text(code)),
+    centers_left_out: season.map(storm => inputs.left_out_of(storm, region)),
+    codes,
+    ruled_out: Set.of(ruled_out),
+    max_steps: wanted.max_steps,
+  }
+}
+
+spec fn NamedPair.is_of(self, pair: Pair, codes: [Text]) -> Bool {
+  codes.get(pair.center) == @center and codes.get(pair.backup) == @backup
+}
