@@ -39,21 +39,23 @@ pub data StormChange {
 
 pub type Reason = all_answered | max_steps | no_step_helps
 
+// One of the storms that were asked about, under today's plans.
+pub data AskedStorm {
+  code: Text,
+  scenario: Scenario,
+  // The centers whose calls it doesn't give.
+  centers_left_out: List<Text>,
+}
+
 pub data Question {
-  storms: List<Scenario>,
-  storm_codes: List<Text>,
-  // For each storm, the centers whose calls it doesn't give.
-  centers_left_out: List<List<Text>>,
+  storms: List<AskedStorm>,
   codes: List<Text>,
   ruled_out: Set<Pair>,
   max_steps: Size,
 }
 
 fn Question.is_well_formed(self) -> Bool {
-  @storm_codes.size == @storms.size
-    and @centers_left_out.size == @storms.size
-    and @storms.all(storm => storm.centers.size == @codes.size)
-    and report.are_distinct(@codes)
+  @storms.all(storm => storm.scenario.centers.size == @codes.size) and report.are_distinct(@codes)
 }
 
 // Each step is the best one, given that those before it have been taken.
@@ -72,7 +74,7 @@ pub fn of(question: Question) -> Shortlist {
       }
   }
 
-  var storms = copy question.storms, advised = List<Advice>()
+  var storms = question.storms.map(storm => storm.scenario), advised = List<Advice>()
   while advised.size < question.max_steps and unanswered_in_all(storms) != 0 {
     invariant advised.size <= question.max_steps and question.is_answered_by(advised)
     invariant storms == question.storms_after(advised) and question.has_the_shape_of(storms)
@@ -92,10 +94,10 @@ pub fn of(question: Question) -> Shortlist {
   }
 
   totals = List.filled_by(storms.size, at => StormChange {
-    storm: question.storm_codes[at],
-    unanswered_before: replay(question.storms[at]).sum(),
+    storm: question.storms[at].code,
+    unanswered_before: replay(question.storms[at].scenario).sum(),
     unanswered_after: replay(storms[at]).sum(),
-    centers_left_out: question.centers_left_out[at],
+    centers_left_out: question.storms[at].centers_left_out,
   })
 
   Shortlist { steps: advised, storms: totals, stopped_because }
@@ -107,14 +109,14 @@ fn Question.describe(self, step: Step, before: [Scenario], after: [Scenario]) ->
   claim @step_of(result) == step and result.describes(step, self, before)
 
   var closed_in = List<Text>(), areas = List<AreaChange>()
-  for at, storm in @storm_codes {
+  for at, storm in @storms {
     invariant lists_the_closures(closed_in, step, self, before[..at])
     invariant lists_the_changes(areas, step, self, before[..at])
 
-    if before[at].centers[step.backup].is_closed { closed_in.push(storm) }
+    if before[at].centers[step.backup].is_closed { closed_in.push(storm.code) }
     (was, now) = (replay(before[at]), replay(after[at]))
     changes = List.filled_by(@codes.size, area => AreaChange {
-      storm,
+      storm: storm.code,
       area: @codes[area],
       unanswered_before: was[area],
       unanswered_after: now[area],

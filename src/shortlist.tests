@@ -12,9 +12,11 @@ fn silent_areas(storm: Scenario) -> List<Text> {
 
 fn question_for(season: Season, max_steps: Size) -> Question {
   Question {
-    storms: season.storms,
-    storm_codes: copy storm_codes[..season.storms.size],
-    centers_left_out: season.storms.map(storm => silent_areas(storm)),
+    storms: List.filled_by(season.storms.size, at => AskedStorm {
+      code: storm_codes[at],
+      scenario: season.storms[at],
+      centers_left_out: silent_areas(season.storms[at]),
+    }),
     codes: copy samples.codes[..season.storms[0].centers.size],
     ruled_out: Set.of(season.ruled_out.map(((center, backup)) => Pair { center, backup })),
     max_steps,

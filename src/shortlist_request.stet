@@ -5,13 +5,13 @@ import ./centers { Roster }
 import ./inputs
 import ./names { Code }
 import ./plans { Plan }
-import ./shortlist { Question }
+import ./shortlist { AskedStorm, Question }
 import ./steps { Pair }
 import ./storms { Storm }
 
-pub type StormList = List<Code> where 1 <= it.size <= 5
-pub type StepCount = Int where 1 <= it <= 10
-pub type PairList = List<NamedPair> where it.size <= 200
+type StormList = List<Code> where 1 <= it.size <= 5
+type StepCount = Int where 1 <= it <= 10
+type PairList = List<NamedPair> where it.size <= 200
 
 pub data NamedPair { center: Code, backup: Code }
 pub data Wanted is Json { storms: StormList, max_steps: StepCount, ruled_out: PairList = [] }
@@ -29,20 +29,22 @@ pub fn check_pairs(roster: Roster, ruled_out: [NamedPair]) {
   }
 }
 
+// `season` has the stored storm for each code that's wanted.
 pub fn question_of(region: [Plan], season: [Storm], wanted: Wanted) -> Question {
-  claim result.codes == region.map(plan => plan.code) and result.storm_codes == wanted.storms
-  claim result.max_steps == wanted.max_steps and result.storms.size == season.size
-  claim every at, storm in result.storms {
-    storm.max_ring_seconds == season[at].max_ring_seconds
-      and storm.centers.size == region.size
-      and every own, center in storm.centers {
+  require season.size == wanted.storms.size
+  claim result.codes == region.map(plan => plan.code) and result.max_steps == wanted.max_steps
+  claim result.storms.size == season.size
+  claim every at, asked in result.storms {
+    asked.code == wanted.storms[at]
+      and asked.scenario.max_ring_seconds == season[at].max_ring_seconds
+      and asked.scenario.centers.size == region.size
+      and every own, center in asked.scenario.centers {
         inputs.stands_for(center, region[own], region, season[at])
       }
   }
 
-  claim result.centers_left_out.size == season.size
-  claim every at, codes in result.centers_left_out {
-    inputs.are_left_out(codes, season[at], region)
+  claim every at, asked in result.storms {
+    inputs.are_left_out(asked.centers_left_out, season[at], region)
   }
 
   // Just the pairs that were named are ruled out, each in its own direction.
@@ -60,14 +62,13 @@ pub fn question_of(region: [Plan], season: [Storm], wanted: Wanted) -> Question 
     backup: codes.find(pair.backup) else panic("the pairs were checked"),
   })
 
-  Question {
-    storms: season.map(storm => inputs.scenario_of(region, codes, storm)),
-    storm_codes: wanted.storms.map(code => Text(code)),
-    centers_left_out: season.map(storm => inputs.left_out_of(storm, region)),
-    codes,
-    ruled_out: Set.of(ruled_out),
-    max_steps: wanted.max_steps,
-  }
+  storms = List.filled_by(season.size, at => AskedStorm {
+    code: wanted.storms[at],
+    scenario: inputs.scenario_of(region, codes, season[at]),
+    centers_left_out: inputs.left_out_of(season[at], region),
+  })
+
+  Question { storms, codes, ruled_out: Set.of(ruled_out), max_steps: wanted.max_steps }
 }
 
 spec fn NamedPair.is_of(self, pair: Pair, codes: [Text]) -> Bool {

@@ -12,14 +12,14 @@ spec fn Question.step_of(self, advice: Advice) -> Step? {
 spec fn Question.storms_after(self, advised: [Advice]) -> [Scenario] {
   claim result.size == @storms.size
 
-  last = advised.last() else return @storms
+  last = advised.last() else return @storms.map(storm => storm.scenario)
   before = @storms_after(advised[..advised.size - 1])
   step = @step_of(last) else return before
   before.map(storm => step.after(storm))
 }
 
 spec fn Question.has_the_shape_of(self, storms: [Scenario]) -> Bool {
-  storms.size == @storm_codes.size and every storm in storms { storm.centers.size == @codes.size }
+  storms.size == @storms.size and every storm in storms { storm.centers.size == @codes.size }
 }
 
 // ## Steps
@@ -48,12 +48,12 @@ spec fn lists_the_closures(
 ) -> Bool {
   (every code in closed_in {
     any at in 0..storms.size {
-      question.storm_codes.get(at) == code and closes(storms[at], step.backup)
+      question.storms.get(at)?.code == code and closes(storms[at], step.backup)
     }
   })
     and every at, storm in storms {
       if closes(storm, step.backup) {
-        any code in closed_in { question.storm_codes.get(at) == code }
+        any code in closed_in { question.storms.get(at)?.code == code }
       }
     }
 }
@@ -89,7 +89,7 @@ spec fn AreaChange.is_of(
   at: Int,
   area: Int,
 ) -> Bool {
-  question.storm_codes.get(at) == @storm
+  question.storms.get(at)?.code == @storm
     and question.codes.get(area) == @area
     and unanswered_by_area(storm).get(area) == @unanswered_before
     and unanswered_by_area(step.after(storm)).get(area) == @unanswered_after
@@ -99,10 +99,10 @@ spec fn AreaChange.is_of(
 
 spec fn Shortlist.has_the_totals(self, question: Question) -> Bool {
   @storms.size == question.storms.size and every at, total in @storms {
-    question.storm_codes.get(at) == total.storm
-      and total.unanswered_before == unanswered_in(question.storms[at])
+    total.storm == question.storms[at].code
+      and total.unanswered_before == unanswered_in(question.storms[at].scenario)
       and total.unanswered_after == unanswered_in(question.storms_after(@steps)[at])
-      and question.centers_left_out.get(at) == total.centers_left_out
+      and total.centers_left_out == question.storms[at].centers_left_out
   }
 }
 
