@@ -6,6 +6,7 @@ import server/http
 import server/verbs { Verbs }
 import ./access { Bearer, Planner }
 import ./names { Code, Name }
+import ./refusals
 
 pub fn add_routes(edit router: http.Router<Bearer>) {
   router.change("PUT /centers/:code", put_center)
@@ -54,19 +55,11 @@ pub fn roster(edit tx: Tx) -> Roster {
 // Fails with 400, naming the request's field, unless the code is a center's.
 pub fn Roster.check(self, field: Str, code: Str) {
   if not @codes.has(code) {
-    fail error.with_field(error.bad_request("isn't a center", code: "unknown_center"), field)
+    fail refusals.bad_field(field, "isn't a center", code: "unknown_center")
   }
 }
 
 // Also fails if a center is listed twice.
 pub fn Roster.check_list(self, field: Str, codes: [Code]) {
-  for at, code in codes {
-    @check("{field}[{at}]", code)
-    if codes[..at].has(code) {
-      fail error.with_field(
-        error.bad_request("is listed twice", code: "listed_twice"),
-        "{field}[{at}]",
-      )
-    }
-  }
+  refusals.check_list(field, codes, (item, code) => @check(item, code))
 }

@@ -1,10 +1,10 @@
 // What a planner may ask of a shortlist, and the question that it puts to the search.
-import error
 import json { Json }
 import ./centers { Roster }
 import ./inputs
 import ./names { Code }
 import ./plans { Plan }
+import ./refusals
 import ./shortlist { AskedStorm, Question }
 import ./steps { Pair }
 import ./storms { Storm }
@@ -21,9 +21,10 @@ pub fn check_pairs(roster: Roster, ruled_out: [NamedPair]) {
     roster.check("ruled_out[{at}].center", pair.center)
     roster.check("ruled_out[{at}].backup", pair.backup)
     if pair.backup == pair.center {
-      fail error.with_field(
-        error.bad_request("can't be its own backup", code: "own_backup"),
+      fail refusals.bad_field(
         "ruled_out[{at}].backup",
+        "can't be its own backup",
+        code: "own_backup",
       )
     }
   }

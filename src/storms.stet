@@ -9,6 +9,7 @@ import server/verbs { Verbs }
 import ./access { Bearer, Planner }
 import ./centers
 import ./names { Code, Name }
+import ./refusals
 import ./scenario { Calls, Seconds }
 
 pub fn add_routes(edit router: http.Router<Bearer>) {
@@ -44,17 +45,12 @@ pub fn load(planner: Planner, edit tx: Tx, code: Code) -> Storm {
 // Fails with 400, naming the request's field, unless each code is a different storm's.
 pub fn load_list(planner: Planner, edit tx: Tx, field: Str, codes: [Code]) -> List<Storm> {
   var storms = List<Storm>()
-  for at, code in codes {
-    item = "{field}[{at}]"
-    if codes[..at].has(code) {
-      fail error.with_field(error.bad_request("is listed twice", code: "listed_twice"), item)
-    }
-
+  refusals.check_list(field, codes, (item, code) => {
     storm = find(planner, edit tx, code)
-      else fail error.with_field(error.bad_request("isn't a storm", code: "unknown_storm"), item)
+      else fail refusals.bad_field(item, "isn't a storm", code: "unknown_storm")
 
     storms.push(storm)
-  }
+  })
 
   storms
 }
