@@ -4,8 +4,10 @@ import pathlib
 import sys
 
 sys.path.insert(0, str(pathlib.Path(__file__).resolve().parent.parent / "test"))
-from largest_region import CODES, MOST_BACKUPS, hubs_then_ring, largest_region, run_storm
+from harness import running_server
+from regions import MOST_BACKUPS, MOST_CENTERS, at_random, hubs_then_ring
+from trials import run_report
 
-with largest_region():
-    run_storm(len(CODES), MOST_BACKUPS - 1)
-    run_storm(len(CODES), MOST_BACKUPS - 1, choose=hubs_then_ring)
+with running_server():
+    for choose in (at_random, hubs_then_ring):
+        run_report(areas_each=MOST_CENTERS, backups_each=MOST_BACKUPS - 1, choose_backups=choose)
