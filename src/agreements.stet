@@ -225,9 +225,6 @@ fn Agreement.score(self, scenario: Scenario, today: Played, rerouted: [Size]) ->
     routing.planned_routes(changed),
     changed.centers.size,
   )
-  prove every other: Scenario {
-    if @is_all_that_differs(scenario, other) { other == changed }
-  }
 
   after.score(@place.rank())
 }

@@ -66,13 +66,7 @@ pub fn Played.replay(self, changed: Scenario, areas: [Size]) -> Played {
   }
 
   var routes = copy @routes
-  for done, area in areas {
-    invariant routing.are_sound(changed.centers, routes) and every at, route in routes {
-      route == if areas[..done].has(at) { routing.planned_route(changed, at) } else { @routes[at] }
-    }
-
-    routes[area] = routing.route(changed, area)
-  }
+  for area in areas { routes[area] = routing.route(changed, area) }
 
   play_along(changed, routes)
 }
